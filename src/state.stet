@@ -1,0 +1,140 @@
+// The variables that each node has, and the values that they hold across a network.
+import random
+import ./network { Network, Node, parse_node }
+
+// Every value is an Int. A truth value is 0 or 1, a choice is its position in the declaration, and
+// a node is its number.
+pub const no_node = -1
+
+pub type Domain =
+  | numbers(low: Int, high: Int)
+  | truth
+  | choices(List<Text>)
+  | neighbor  // One of the node's own neighbors, or none.
+
+pub data Variable { name: Text, domain: Domain }
+
+// There's a column for each variable, with a value for each node.
+pub data State { columns: List<List<Int>> }
+
+pub type BadState { pub message: Text }
+
+pub fn Domain.allows(self, value: Int, neighbors: [Node]) -> Bool {
+  match self {
+    :numbers(low, high) => low <= value <= high
+    :truth => 0 <= value <= 1
+    :choices(names) => 0 <= value < names.size
+    :neighbor => value == no_node or neighbors.any(neighbor => neighbor == value)
+  }
+}
+
+pub fn Domain.describe(self) -> Text {
+  match self {
+    :numbers(low, high) => "in {low}..{high}"
+    :truth => "true or false"
+    :choices(names) => "one of {names.join(", ")}"
+    :neighbor => "a neighbor or none"
+  }
+}
+
+pub fn Domain.show(self, value: Int) -> Text {
+  match self {
+    :numbers(_, _) => "{value}"
+    :truth => "{value == 1}"
+    :choices(names) => names[value]
+    :neighbor => if value == no_node { "none" } else { "{value}" }
+  }
+}
+
+fn Domain.read(self, word: Str) -> Int? {
+  match self {
+    :numbers(_, _) => word.to_int()
+    :truth => match word {
+      "false" => 0
+      "true" => 1
+      else => none
+    }
+    :choices(names) => names.find_where(name => name == word)
+    :neighbor => if word == "none" { no_node } else { Int(try parse_node(word)) }
+  }
+}
+
+fn Domain.pick(self, neighbors: [Node], edit rng: random.Rng) -> Int {
+  match self {
+    :numbers(low, high) => rng.between(low, high)
+    :truth => rng.below(2)
+    :choices(names) => rng.below(names.size)
+    :neighbor => {
+      at = rng.below(neighbors.size + 1)
+      if at == neighbors.size { no_node } else { neighbors[at] }
+    }
+  }
+}
+
+// Gives each variable of each node any value that it may hold, all equally likely.
+pub fn scramble(variables: [Variable], network: Network, edit rng: random.Rng) -> State {
+  var columns = List<List<Int>>()
+  for variable in variables {
+    var column = List<Int>()
+    for node in 0..network.size() {
+      column.push(variable.domain.pick(network.neighbors(node), edit rng))
+    }
+
+    columns.push(column)
+  }
+
+  State { columns }
+}
+
+// Writes a state as `parse` reads it, as in "x=2,0,1 awake=true,true,false".
+pub fn State.show(self, variables: [Variable]) -> Text {
+  var words = List<Text>()
+  for at, variable in variables {
+    words.push("{variable.name}={@columns[at].map(value => variable.domain.show(value)).join(",")}")
+  }
+
+  words.join(" ")
+}
+
+pub fn parse(text: Str, variables: [Variable], network: Network) -> State {
+  var given = Map<Text, Text>()
+  for word in text.words() {
+    (name, some(values)) = word.cut('=')
+      else fail BadState { message: "expected NAME=VALUE,VALUE,... but found '{word}'" }
+    if not variables.any(variable => variable.name == name) {
+      fail BadState { message: "there's no variable '{name}'" }
+    }
+
+    if given.has(name) { fail BadState { message: "{name} is given twice" } }
+    given[name] = values
+  }
+
+  var columns = List<List<Int>>()
+  for variable in variables {
+    values = given.get(variable.name) else fail BadState { message: "{variable.name} isn't given" }
+    columns.push(parse_column(values, variable, network))
+  }
+
+  State { columns }
+}
+
+fn parse_column(text: Str, variable: Variable, network: Network) -> List<Int> {
+  words = text.split(',').list()
+  if words.size != network.size() {
+    count = words.size.with_noun("value", "values")
+    fail BadState { message: "{variable.name} has {count}, for {network.describe()}" }
+  }
+
+  var column = List<Int>()
+  for node, word in words {
+    if variable.domain.read(word) is some(value)
+        and variable.domain.allows(value, network.neighbors(node)) {
+      column.push(value)
+    } else {
+      expected = variable.domain.describe()
+      fail BadState { message: "node {node}'s {variable.name} must be {expected}, not '{word}'" }
+    }
+  }
+
+  column
+}
