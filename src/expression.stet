@@ -1,4 +1,6 @@
 // Expressions whose names and types have been checked, and how to work out their values.
+import ./network { Network, Node }
+import ./state { no_node }
 import ./tokens { Mistake }
 
 pub type Operator =
@@ -17,32 +19,123 @@ pub type Operator =
   | greater
   | at_least
 
-// Each `at` is where to point in the rules if that part has no value.
+// An expression is worked out at some node. Each `at` is where to point in the rules if that part
+// has no value.
 pub type Expression =
   | number(Int)
   | binary(operator: Operator, left: Expression, right: Expression, at: Size)
   | choose(condition: Expression, yes: Expression, no: Expression)
+  | own(Fact)
+  | of(node: Expression, attribute: Expression, at: Size)  // The attribute, at that node.
+  | item(depth: Size)  // The current item of a fold. The innermost fold has depth 0.
+  | fold(Box<Fold>)
+
+pub type Fact = id | degree | left | right | parent
+
+pub type Gather = all | any | count | sum | min | max | first
+
+pub type Items =
+  | range(low: Expression, high: Expression)
+  | neighbors(node: Expression)
+  | children(node: Expression)
+
+// Such as `min(n in neighbors where n.awake: n.x)`.
+pub data Fold {
+  gather: Gather,
+  items: Items,
+  filter: Expression,
+  body: Expression,
+  if_empty: Int?,
+  at: Size,
+}
 
 // A whole expression, and where it starts in the rules.
 pub data Formula { expression: Expression, at: Size }
 
-pub fn Formula.value(self) -> Int {
-  evaluate(@expression) catch TooDeep(_) { fail too_deep(@at) }
+type Evaluator { network: read Network, items: List<Int> = [] }
+
+pub fn Formula.value(self, network: Network, node: Node) -> Int {
+  var evaluator = Evaluator { network }
+  evaluator.value(@expression, node) catch TooDeep(_) { fail too_deep(@at) }
 }
 
 pub fn too_deep(at: Size) -> Mistake { Mistake { at, message: "this is nested too deeply" } }
 
-fn evaluate(expression: Expression) -> Int {
+fn Evaluator.value(edit self, expression: Expression, here: Node) -> Int {
   max_depth 2000
 
   match expression {
     :number(value) => value
-    :binary(operator, left, right, at) => operator.apply(evaluate(left), evaluate(right), at)
-    :choose(condition, yes, no) => if evaluate(condition) == 1 {
-      evaluate(yes)
-    } else {
-      evaluate(no)
+    :binary(operator, left, right, at) =>
+      operator.apply(@value(left, here), @value(right, here), at)
+    :choose(condition, yes, no) => {
+      if @value(condition, here) == 1 { @value(yes, here) } else { @value(no, here) }
     }
+    :own(fact) => fact.value(@network, here)
+    :of(node, attribute, at) => @value(attribute, as_node(@value(node, here), at))
+    :item(depth) => @items[@items.size - 1 - depth]
+    :fold(fold) => @fold(fold, here)
+  }
+}
+
+fn as_node(value: Int, at: Size) -> Node {
+  if value == no_node {
+    fail Mistake { at, message: "this reads from none, which isn't a node" }
+  }
+
+  Node(value)
+}
+
+fn Fact.value(self, network: Network, node: Node) -> Int {
+  match self {
+    :id => node
+    :degree => network.neighbors(node).size
+    :left => network.left(node)
+    :right => network.right(node)
+    :parent => if network.parent(node) is some(parent) { parent } else { no_node }
+  }
+}
+
+fn Evaluator.fold(edit self, fold: Fold, here: Node) -> Int {
+  var total: Int? = none
+  match fold.items {
+    :range(low, high) => for item in @value(low, here)..=@value(high, here) {
+      if @gather(fold, item, here, edit total) { break }
+    }
+    :neighbors(owner) | :children(owner) => {
+      node = as_node(@value(owner, here), fold.at)
+      network = @network
+      skipped = if fold.items is :children(_) { network.parent(node) } else { none }
+      for neighbor in network.neighbors(node) {
+        if skipped != neighbor and @gather(fold, neighbor, here, edit total) { break }
+      }
+    }
+  }
+
+  total
+    else fold.if_empty
+    else fail Mistake { at: fold.at, message: "{fold.gather.name} has nothing to choose from" }
+}
+
+// Adds one item to the total. Returns true if later items can't change it.
+fn Evaluator.gather(edit self, fold: Fold, item: Int, here: Node, edit total: Int?) -> Bool {
+  @items.push(item)
+  found: Int? = if @value(fold.filter, here) == 1 { @value(fold.body, here) } else { none }
+  _ = @items.pop()
+  value = found else return false
+
+  total = match fold.gather {
+    :all | :any => value
+    :count | :sum => Operator.plus.apply(total else 0, value, fold.at)
+    :min => min(total else value, value)
+    :max => max(total else value, value)
+    :first => if value == 1 { item } else { none }
+  }
+
+  match fold.gather {
+    :all => value == 0
+    :any | :first => value == 1
+    :count | :sum | :min | :max => false
   }
 }
 

@@ -1,19 +1,52 @@
 // Reads expressions, and checks their names and types as it goes.
-import ./expression { Expression, Formula, Operator, too_deep }
+import ./expression { Expression, Fact, Fold, Formula, Gather, Items, Operator, too_deep }
+import ./network { Network }
+import ./state { no_node }
 import ./tokens { Mistake, Token, Tokens }
 
-pub type Type = number | truth
+pub type Type = number | truth | node
 
 pub data Typed { expression: Expression, type: Type, at: Size }
 
-pub type Reader { pub tokens: Tokens }
+// What a name stands for.
+pub data Meaning { expression: Expression, type: Type }
 
-pub fn Reader.new(source: Str) -> Reader { Reader { tokens: Tokens(source) } }
+pub type Reader {
+  pub tokens: Tokens,
+  network: read Network,
+  names: Map<Text, Meaning>,
+  items: List<(Text, Type)> = [],  // The names that enclosing folds give their items.
+}
+
+pub fn Reader.new(source: Str, network: Network) -> Reader {
+  Reader { tokens: Tokens(source), network, names: built_in_names(network) }
+}
+
+fn built_in_names(network: Network) -> Map<Text, Meaning> {
+  Map.of_pairs([
+    ("true", constant(1, :truth)),
+    ("false", constant(0, :truth)),
+    ("none", constant(no_node, :node)),
+    ("root", constant(0, :node)),
+    ("N", constant(network.size(), :number)),
+    ("self", fact(:id, :node)),
+    ("id", fact(:id, :number)),
+    ("degree", fact(:degree, :number)),
+    ("left", fact(:left, :node)),
+    ("right", fact(:right, :node)),
+    ("parent", fact(:parent, :node)),
+  ])
+}
+
+pub fn constant(value: Int, type: Type) -> Meaning { Meaning { expression: :number(value), type } }
+
+fn fact(which: Fact, type: Type) -> Meaning { Meaning { expression: :own(which), type } }
 
 pub fn Type.describe(self) -> Text {
   match self {
     :number => "a number"
     :truth => "true or false"
+    :node => "a node"
   }
 }
 
@@ -74,7 +107,7 @@ table numeric_operator(symbol: Str) -> (Operator, Type)? {
 fn Reader.operation(edit self, lowest: Int) -> Typed {
   max_depth 500
 
-  var left = @operand()
+  var left = @attributes(@operand())
   while infix_level(@tokens.peek().text) is some(level) and level >= lowest {
     symbol = @tokens.next()
     right = @operation(level + 1)
@@ -126,11 +159,118 @@ fn Reader.operand(edit self) -> Typed {
       Typed { expression: :binary(:minus, :number(0), inner, at), type: :number, at }
     }
     "if" => @conditional(at)
-    "abs" | "min" | "max" => @call(token)
-    "true" => Typed { expression: :number(1), type: :truth, at }
-    "false" => Typed { expression: :number(0), type: :truth, at }
-    else => fail token.instead_of("a value")
+    "abs" | "all" | "any" | "count" | "sum" | "min" | "max" | "first" => {
+      @tokens.skip("(")
+      gather = Gather.from_name(token.text)
+      is_call = gather is none or (gather is :min | :max and not @tokens.second_is("in"))
+      inner = if gather is some(how) and not is_call { @fold(how, at) } else { @call(token) }
+      @tokens.skip(")")
+      inner
+    }
+    else => @named(token)
   }
+}
+
+fn Reader.named(edit self, name: Token) -> Typed {
+  at = name.at
+  if @items.find_where(item => item.0 == name.text) is some(index) {
+    return Typed { expression: :item(@items.size - 1 - index), type: @items[index].1, at }
+  }
+
+  meaning = @meaning(name)
+  Typed { expression: meaning.expression, type: meaning.type, at }
+}
+
+fn Reader.meaning(self, name: Token) -> Meaning {
+  @check_shape(name)
+  if @names.get(name.text) is some(meaning) { return meaning }
+  if name.kind is :name { fail name.mistake("'{name.text}' isn't declared above this") }
+  fail name.instead_of("a value")
+}
+
+fn Reader.check_shape(self, word: Token) {
+  if word.text is "left" | "right" and not @network.is_ring() {
+    fail word.mistake("'{word.text}' needs --ring, but this is {@network.describe()}")
+  }
+
+  if word.text is "parent" | "children" and not @network.is_tree() {
+    fail word.mistake("'{word.text}' needs a tree, but this is {@network.describe()}")
+  }
+}
+
+fn Reader.check_unused(self, name: Token) {
+  if @names.has(name.text) or @items.any(item => item.0 == name.text) {
+    fail name.mistake("'{name.text}' is already declared")
+  }
+}
+
+// Reads each `.name` after a node, apart from a set of nodes, which is left for a fold.
+fn Reader.attributes(edit self, take first: Typed) -> Typed {
+  var owner = first
+  while not @tokens.second_is("neighbors")
+      and not @tokens.second_is("children")
+      and @tokens.eat(".") {
+    name = @tokens.next()
+    meaning = @meaning(name)
+    at = owner.at
+    expression = Expression.of(owner.of_type(:node), meaning.expression, name.at)
+    owner = Typed { expression, type: meaning.type, at }
+  }
+
+  owner
+}
+
+// Reads the inside of a fold's parentheses.
+fn Reader.fold(edit self, gather: Gather, at: Size) -> Typed {
+  name = @tokens.name()
+  @check_unused(name)
+  @tokens.skip("in")
+  (items, item_type) = @fold_items()
+
+  @items.push((name.text, item_type))
+  filter: Expression = if @tokens.eat("where") { @expression(:truth) } else { :number(1) }
+  @tokens.skip(":")
+  body = @expression(if gather is :sum | :min | :max { :number } else { :truth })
+  _ = @items.pop()
+
+  (type, if_empty) = fold_result(gather, item_type)
+  Typed { expression: :fold(Box.of(Fold { gather, items, filter, body, if_empty, at })), type, at }
+}
+
+// The type of a fold, and its value if no item counts.
+fn fold_result(gather: Gather, item: Type) -> (Type, Int?) {
+  match gather {
+    :all => (:truth, 1)
+    :any => (:truth, 0)
+    :count | :sum => (:number, 0)
+    :min | :max => (:number, none)
+    :first => (item, if item is :number { none } else { no_node })
+  }
+}
+
+// Reads what a fold ranges over, and returns it with the type of each item.
+fn Reader.fold_items(edit self) -> (Items, Type) {
+  if @tokens.eat("nodes") {
+    return (:range(:number(0), :number(@network.size() - 1)), :node)
+  }
+
+  next = copy @tokens.peek()
+  if next.text is "neighbors" | "children" {
+    return @nodes_around(@named(Token { ..next, text: "self" }))
+  }
+
+  start = @operation(0)
+  if @tokens.eat(".") { return @nodes_around(start) }
+  low = start.of_type(:number)
+  @tokens.skip("..")
+  (:range(low, @expression(:number)), :number)
+}
+
+fn Reader.nodes_around(edit self, take owner: Typed) -> (Items, Type) {
+  set = @tokens.next()
+  @check_shape(set)
+  node = owner.of_type(:node)
+  (if set.text == "children" { :children(node) } else { :neighbors(node) }, :node)
 }
 
 fn Reader.conditional(edit self, at: Size) -> Typed {
@@ -143,9 +283,8 @@ fn Reader.conditional(edit self, at: Size) -> Typed {
   Typed { expression: :choose(condition, yes.expression, no.expression), type, at }
 }
 
-// Reads the rest of abs(a), min(a, b) or max(a, b).
+// Reads the arguments of abs(a), min(a, b) or max(a, b).
 fn Reader.call(edit self, function: Token) -> Typed {
-  @tokens.skip("(")
   a = @expression(:number)
   expression: Expression = if function.text == "abs" {
     :binary(:distance, a, :number(0), function.at)
@@ -155,6 +294,5 @@ fn Reader.call(edit self, function: Token) -> Typed {
     :binary(operator, a, @expression(:number), function.at)
   }
 
-  @tokens.skip(")")
   Typed { expression, type: :number, at: function.at }
 }

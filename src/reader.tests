@@ -1,9 +1,13 @@
-fn value(source: Str) -> Int {
-  var reader = Reader(source)
+import ./network { Node, ring, tree }
+
+fn value_at(network: Network, node: Node, source: Str) -> Int {
+  var reader = Reader(source, network)
   typed = reader.any_formula()
   expect reader.tokens.peek().kind is :end
-  Formula { expression: typed.expression, at: typed.at }.value()
+  Formula { expression: typed.expression, at: typed.at }.value(network, node)
 }
+
+fn value(source: Str) -> Int { value_at(ring(5), 0, source) }
 
 test "operators bind as in arithmetic and logic" {
   (source, expected) = each(
@@ -53,4 +57,64 @@ test "the least number has a remainder" { expect value("(-9223372036854775807 - 
 test "deep nesting is refused, and doesn't overflow the stack" {
   source = each("(".repeat(100_000), "not ".repeat(100_000), "1" + "+1".repeat(100_000))
   expect value(source) fails Mistake { at: 0, message: "this is nested too deeply" }
+}
+
+test "a node knows its place in a ring" {
+  expect ["N", "id", "degree", "left.id", "right.id", "right.right.id"].map(source => value(source))
+    == [5, 0, 2, 4, 1, 2]
+  expect value("self == root and left != right and left.right == self and left != none") == 1
+}
+
+test "folds range over nodes and numbers" {
+  // Node 1 has the parent 0, and the children 3 and 4.
+  (source, expected) = each(
+    ("sum(n in neighbors: n.id)", 7),
+    ("min(n in children: n.id)", 3),
+    ("max(n in neighbors where n != parent: -n.id)", -3),
+    ("count(n in nodes: n.degree == 1)", 3),
+    ("count(n in parent.children: true)", 2),
+    ("all(n in children: n.parent == self)", 1),
+    ("all(n in neighbors: n.id > 0)", 0),
+    ("any(n in neighbors: n.id == 3)", 1),
+    ("first(n in nodes: n.degree == 1).id", 3),
+    ("first(k in 0..N: all(n in neighbors: n.id != k))", 1),
+    ("sum(a in 1..3: sum(b in a..3: 10 * a + b))", 114),
+    ("sum(n in children: id * 100 + n.id)", 207),
+    ("count(k in 9223372036854775806..9223372036854775807: true)", 2),
+  )
+  expect value_at(tree(6, 2), 1, source) == expected
+}
+
+test "a fold over nothing has its usual value" {
+  expect value("all(k in 1..0: false) and not any(k in 1..0: true)") == 1
+  expect value("count(k in 1..0: true) + sum(k in 1..3 where false: k)") == 0
+  expect value("first(n in neighbors: false) == none") == 1
+}
+
+test "a fold stops once its answer is known" {
+  expect value("any(k in -1..0: 1 / k == -1) and not all(k in -1..0: 1 / k == 0)") == 1
+}
+
+test "a mistake about nodes is found where it is" {
+  (source, at, message) = each(
+    ("x", 0, "'x' isn't declared above this"),
+    ("left.id", 0, "'left' needs --ring, but this is a tree of 3 nodes"),
+    ("id.id", 0, "expected a node, but this is a number"),
+    ("self + 1", 0, "expected a number, but this is a node"),
+    ("parent.id", 7, "this reads from none, which isn't a node"),
+    ("any(n in parent.children: true)", 0, "this reads from none, which isn't a node"),
+    ("min(n in neighbors where false: 1)", 0, "min has nothing to choose from"),
+    ("first(k in 0..1: false)", 0, "first has nothing to choose from"),
+    ("any(n in nodes: any(n in nodes: true))", 20, "'n' is already declared"),
+    ("any(n in nodes: true) and n == self", 26, "'n' isn't declared above this"),
+    ("any(id in nodes: true)", 4, "'id' is part of the language, so choose another name"),
+  )
+  expect value_at(tree(3, 2), 0, source) fails Mistake { at, message }
+}
+
+test "only a tree has children" {
+  expect value("any(n in children: true)") fails Mistake {
+    at: 9,
+    message: "'children' needs a tree, but this is a ring of 5 nodes",
+  }
 }
