@@ -1,6 +1,6 @@
 // Expressions whose names and types have been checked, and how to work out their values.
 import ./network { Network, Node }
-import ./state { no_node }
+import ./state { Values, no_node }
 import ./tokens { Mistake }
 
 pub type Operator =
@@ -26,6 +26,8 @@ pub type Expression =
   | binary(operator: Operator, left: Expression, right: Expression, at: Size)
   | choose(condition: Expression, yes: Expression, no: Expression)
   | own(Fact)
+  | variable(Size)
+  | definition(Size)
   | of(node: Expression, attribute: Expression, at: Size)  // The attribute, at that node.
   | item(depth: Size)  // The current item of a fold. The innermost fold has depth 0.
   | fold(Box<Fold>)
@@ -52,10 +54,21 @@ pub data Fold {
 // A whole expression, and where it starts in the rules.
 pub data Formula { expression: Expression, at: Size }
 
-type Evaluator { network: read Network, items: List<Int> = [] }
+type Evaluator<V: Values> {
+  definitions: [Expression],
+  network: read Network,
+  values: read V,
+  items: List<Int> = [],
+}
 
-pub fn Formula.value(self, network: Network, node: Node) -> Int {
-  var evaluator = Evaluator { network }
+pub fn Formula.value<V: Values>(
+  self,
+  definitions: [Expression],
+  network: Network,
+  values: V,
+  node: Node,
+) -> Int {
+  var evaluator = Evaluator { definitions, network, values }
   evaluator.value(@expression, node) catch TooDeep(_) { fail too_deep(@at) }
 }
 
@@ -72,6 +85,8 @@ fn Evaluator.value(edit self, expression: Expression, here: Node) -> Int {
       if @value(condition, here) == 1 { @value(yes, here) } else { @value(no, here) }
     }
     :own(fact) => fact.value(@network, here)
+    :variable(index) => @values.get(index, here)
+    :definition(index) => @value(@definitions[index], here)
     :of(node, attribute, at) => @value(attribute, as_node(@value(node, here), at))
     :item(depth) => @items[@items.size - 1 - depth]
     :fold(fold) => @fold(fold, here)

@@ -4,18 +4,26 @@ import ./network { Network }
 import ./state { no_node }
 import ./tokens { Mistake, Token, Tokens }
 
-pub type Type = number | truth | node
+pub type Type = number | truth | node | choice(List<Text>)
 
 pub data Typed { expression: Expression, type: Type, at: Size }
 
+// The kind of declaration that an expression is in, which limits what it may use.
+pub type Place = constant | definition | rule | health
+
+// What working out an expression depends on.
+pub data Needs { own_node: Bool = false, variables: Bool = false }
+
 // What a name stands for.
-pub data Meaning { expression: Expression, type: Type }
+pub data Meaning { expression: Expression, type: Type, needs: Needs = Needs {} }
 
 pub type Reader {
   pub tokens: Tokens,
   network: read Network,
   names: Map<Text, Meaning>,
   items: List<(Text, Type)> = [],  // The names that enclosing folds give their items.
+  place: Place = :definition,
+  pub readonly needs: Needs = Needs {},  // Those of the formula that was read last.
 }
 
 pub fn Reader.new(source: Str, network: Network) -> Reader {
@@ -40,13 +48,21 @@ fn built_in_names(network: Network) -> Map<Text, Meaning> {
 
 pub fn constant(value: Int, type: Type) -> Meaning { Meaning { expression: :number(value), type } }
 
-fn fact(which: Fact, type: Type) -> Meaning { Meaning { expression: :own(which), type } }
+fn fact(which: Fact, type: Type) -> Meaning {
+  Meaning { expression: :own(which), type, needs: Needs { own_node: true } }
+}
+
+pub fn Reader.declare(edit self, name: Token, take meaning: Meaning) {
+  @check_unused(name)
+  @names[name.text] = meaning
+}
 
 pub fn Type.describe(self) -> Text {
   match self {
     :number => "a number"
     :truth => "true or false"
     :node => "a node"
+    :choice(names) => "one of {names.join(", ")}"
   }
 }
 
@@ -64,12 +80,14 @@ fn Typed.instead_of(self, type: Type) -> Mistake {
   Mistake { at: @at, message: "expected {type.describe()}, but this is {@type.describe()}" }
 }
 
-pub fn Reader.formula(edit self, type: Type) -> Formula {
-  typed = @any_formula()
+pub fn Reader.formula(edit self, place: Place, type: Type) -> Formula {
+  typed = @any_formula(place)
   Formula { at: typed.at, expression: typed.of_type(type) }
 }
 
-pub fn Reader.any_formula(edit self) -> Typed {
+pub fn Reader.any_formula(edit self, place: Place) -> Typed {
+  @place = place
+  @needs = Needs {}
   at = @tokens.peek().at
   @operation(0) catch TooDeep(_) { fail too_deep(at) }
 }
@@ -178,7 +196,27 @@ fn Reader.named(edit self, name: Token) -> Typed {
   }
 
   meaning = @meaning(name)
+  @note(meaning.needs, name)
   Typed { expression: meaning.expression, type: meaning.type, at }
+}
+
+// Adds to what the formula needs, unless its place can't supply that.
+fn Reader.note(edit self, needs: Needs, word: Token) {
+  if @place.refusal(needs, word.text) is some(message) { fail word.mistake(message) }
+
+  @needs = Needs {
+    own_node: @needs.own_node or needs.own_node,
+    variables: @needs.variables or needs.variables,
+  }
+}
+
+fn Place.refusal(self, needs: Needs, word: Str) -> Text? {
+  if self is :constant and needs.variables { return "'{word}' can change, so it isn't a constant" }
+  if self is :constant | :health and needs.own_node {
+    return "say which node's '{word}' you mean, as in all(n in nodes: ... n.{word} ...)"
+  }
+
+  none
 }
 
 fn Reader.meaning(self, name: Token) -> Meaning {
@@ -212,6 +250,8 @@ fn Reader.attributes(edit self, take first: Typed) -> Typed {
       and @tokens.eat(".") {
     name = @tokens.next()
     meaning = @meaning(name)
+    if not meaning.needs.own_node { fail name.mistake("'{name.text}' doesn't belong to a node") }
+    @note(Needs { ..meaning.needs, own_node: false }, name)
     at = owner.at
     expression = Expression.of(owner.of_type(:node), meaning.expression, name.at)
     owner = Typed { expression, type: meaning.type, at }
@@ -256,7 +296,8 @@ fn Reader.fold_items(edit self) -> (Items, Type) {
 
   next = copy @tokens.peek()
   if next.text is "neighbors" | "children" {
-    return @nodes_around(@named(Token { ..next, text: "self" }))
+    @note(Needs { own_node: true }, next)
+    return @nodes_around(Typed { expression: :own(:id), type: :node, at: next.at })
   }
 
   start = @operation(0)

@@ -1,10 +1,16 @@
 import ./network { Node, ring, tree }
+import ./state { State }
 
 fn value_at(network: Network, node: Node, source: Str) -> Int {
   var reader = Reader(source, network)
-  typed = reader.any_formula()
+  typed = reader.any_formula(:definition)
   expect reader.tokens.peek().kind is :end
-  Formula { expression: typed.expression, at: typed.at }.value(network, node)
+  Formula { expression: typed.expression, at: typed.at }.value(
+    [],
+    network,
+    State { columns: [] },
+    node,
+  )
 }
 
 fn value(source: Str) -> Int { value_at(ring(5), 0, source) }

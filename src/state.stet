@@ -17,6 +17,13 @@ pub data Variable { name: Text, domain: Domain }
 // There's a column for each variable, with a value for each node.
 pub data State { columns: List<List<Int>> }
 
+// What an expression reads variables from.
+pub trait Values { get(self, variable: Size, node: Node) -> Int }
+
+pub State is Values {
+  fn get(self, variable: Size, node: Node) -> Int { @columns[variable][node] }
+}
+
 pub type BadState { pub message: Text }
 
 pub fn Domain.allows(self, value: Int, neighbors: [Node]) -> Bool {
