@@ -81,7 +81,7 @@ fn type_of(domain: Domain) -> Type {
     :numbers(_, _) => :number
     :truth => :truth
     :choices(names) => :choice(names)
-    :neighbor => :node
+    :neighbor => :node(:one)
   }
 }
 

@@ -83,3 +83,45 @@ test "rules need a variable" {
     "expected a variable, as in 'var x: 0..9', but found the end of the file",
   )
 }
+
+const near_and_far = """
+  var x: 0..3
+  var p: neighbor
+  def doubled = 2 * x
+  def same = x == left.x
+  def beyond = right.right
+  def total = sum(n in nodes: n.x)
+  """
+
+test "a rule may read its neighbors, and compare any nodes" {
+  condition = each(
+    "same and self.same and left.doubled == p.x",
+    "left.p == self and p.p != root and beyond != self",
+    "first(n in neighbors: n.x > x).degree == 2",
+    "any(n in neighbors: any(m in n.neighbors: m == p))",
+  )
+  program = parse("{near_and_far} rule r: {condition} -> x := 0 healthy: total == root.x", ring(4))
+  expect program.rules.size == 1
+}
+
+test "a rule can't read past its neighbors" {
+  (rule, word) = each(
+    ("left.left.^x == 0", "x"),
+    ("p.p.^id == 0", "id"),
+    ("root.^x == 0", "x"),
+    ("left.^same", "same"),
+    ("beyond.^x == 0", "x"),
+    ("^total == 0", "total"),
+    ("any(n in ^nodes: true)", "nodes"),
+    ("any(n in neighbors: n.p.^x == 0)", "x"),
+    ("any(n in left.neighbors: n.^x == 0)", "x"),
+    ("any(n in beyond.^neighbors: true)", "neighbors"),
+    ("first(n in left.neighbors: true).^x == 0", "x"),
+    ("(if x == 0 then self else beyond).^x == 0", "x"),
+    ("true -> x := left.p.^x", "x"),
+  )
+  expect_mistake(
+    "{near_and_far} rule r: {rule}",
+    "a rule may read only its node and that node's neighbors, but '{word}' reaches further here",
+  )
+}

@@ -4,7 +4,10 @@ import ./network { Network }
 import ./state { no_node }
 import ./tokens { Mistake, Token, Tokens }
 
-pub type Type = number | truth | node | choice(List<Text>)
+// How far away something can be from the node that an expression is worked out at.
+pub type Hops = zero | one | more
+
+pub type Type = number | truth | node(Hops) | choice(List<Text>)
 
 pub data Typed { expression: Expression, type: Type, at: Size }
 
@@ -12,7 +15,7 @@ pub data Typed { expression: Expression, type: Type, at: Size }
 pub type Place = constant | definition | rule | health
 
 // What working out an expression depends on.
-pub data Needs { own_node: Bool = false, variables: Bool = false }
+pub data Needs { own_node: Bool = false, variables: Bool = false, reach: Hops = :zero }
 
 // What a name stands for.
 pub data Meaning { expression: Expression, type: Type, needs: Needs = Needs {} }
@@ -34,15 +37,15 @@ fn built_in_names(network: Network) -> Map<Text, Meaning> {
   Map.of_pairs([
     ("true", constant(1, :truth)),
     ("false", constant(0, :truth)),
-    ("none", constant(no_node, :node)),
-    ("root", constant(0, :node)),
+    ("none", constant(no_node, :node(:zero))),
+    ("root", constant(0, :node(:more))),
     ("N", constant(network.size(), :number)),
-    ("self", fact(:id, :node)),
+    ("self", fact(:id, :node(:zero))),
     ("id", fact(:id, :number)),
     ("degree", fact(:degree, :number)),
-    ("left", fact(:left, :node)),
-    ("right", fact(:right, :node)),
-    ("parent", fact(:parent, :node)),
+    ("left", fact(:left, :node(:one))),
+    ("right", fact(:right, :node(:one))),
+    ("parent", fact(:parent, :node(:one))),
   ])
 }
 
@@ -61,14 +64,30 @@ pub fn Type.describe(self) -> Text {
   match self {
     :number => "a number"
     :truth => "true or false"
-    :node => "a node"
+    :node(_) => "a node"
     :choice(names) => "one of {names.join(", ")}"
   }
 }
 
 // Returns the type that covers both, if there's one.
 fn Type.join(self, other: Type) -> Type? {
+  if self is :node(a) and other is :node(b) { return :node(a.farther(b)) }
   if self == other { self } else { none }
+}
+
+fn Hops.farther(self, other: Hops) -> Hops {
+  if Int(self) > Int(other) { self } else { other }
+}
+
+table Hops.plus(self, other: Hops) -> Hops {
+  :zero | _     => other
+  _     | :zero => self
+  _     | _     => :more
+}
+
+fn Typed.hops(self) -> Hops {
+  :node(hops) = @type else fail @instead_of(:node(:zero))
+  hops
 }
 
 fn Typed.of_type(take self, type: Type) -> Expression {
@@ -207,10 +226,15 @@ fn Reader.note(edit self, needs: Needs, word: Token) {
   @needs = Needs {
     own_node: @needs.own_node or needs.own_node,
     variables: @needs.variables or needs.variables,
+    reach: @needs.reach.farther(needs.reach),
   }
 }
 
 fn Place.refusal(self, needs: Needs, word: Str) -> Text? {
+  if self is :rule and needs.reach is :more {
+    return "a rule may read only its node and that node's neighbors, but '{word}' reaches further here"
+  }
+
   if self is :constant and needs.variables { return "'{word}' can change, so it isn't a constant" }
   if self is :constant | :health and needs.own_node {
     return "say which node's '{word}' you mean, as in all(n in nodes: ... n.{word} ...)"
@@ -251,10 +275,11 @@ fn Reader.attributes(edit self, take first: Typed) -> Typed {
     name = @tokens.next()
     meaning = @meaning(name)
     if not meaning.needs.own_node { fail name.mistake("'{name.text}' doesn't belong to a node") }
-    @note(Needs { ..meaning.needs, own_node: false }, name)
+    hops = owner.hops()
+    @note(Needs { variables: meaning.needs.variables, reach: hops.plus(meaning.needs.reach) }, name)
+    type: Type = if meaning.type is :node(onward) { :node(hops.plus(onward)) } else { meaning.type }
     at = owner.at
-    expression = Expression.of(owner.of_type(:node), meaning.expression, name.at)
-    owner = Typed { expression, type: meaning.type, at }
+    owner = Typed { expression: :of(owner.expression, meaning.expression, name.at), type, at }
   }
 
   owner
@@ -290,14 +315,15 @@ fn fold_result(gather: Gather, item: Type) -> (Type, Int?) {
 
 // Reads what a fold ranges over, and returns it with the type of each item.
 fn Reader.fold_items(edit self) -> (Items, Type) {
+  next = copy @tokens.peek()
   if @tokens.eat("nodes") {
-    return (:range(:number(0), :number(@network.size() - 1)), :node)
+    @note(Needs { reach: :more }, next)
+    return (:range(:number(0), :number(@network.size() - 1)), :node(:more))
   }
 
-  next = copy @tokens.peek()
   if next.text is "neighbors" | "children" {
     @note(Needs { own_node: true }, next)
-    return @nodes_around(Typed { expression: :own(:id), type: :node, at: next.at })
+    return @nodes_around(Typed { expression: :own(:id), type: :node(:zero), at: next.at })
   }
 
   start = @operation(0)
@@ -310,8 +336,10 @@ fn Reader.fold_items(edit self) -> (Items, Type) {
 fn Reader.nodes_around(edit self, take owner: Typed) -> (Items, Type) {
   set = @tokens.next()
   @check_shape(set)
-  node = owner.of_type(:node)
-  (if set.text == "children" { :children(node) } else { :neighbors(node) }, :node)
+  hops = owner.hops()
+  @note(Needs { reach: hops }, set)
+  node = owner.expression
+  (if set.text == "children" { :children(node) } else { :neighbors(node) }, :node(hops.plus(:one)))
 }
 
 fn Reader.conditional(edit self, at: Size) -> Typed {
