@@ -93,6 +93,10 @@ pub fn scramble(variables: [Variable], network: Network, edit rng: random.Rng) -
   State { columns }
 }
 
+pub fn State.set_node(edit self, node: Node, values: [Int]) {
+  for variable in 0..@columns.size { @columns[variable][node] = values[variable] }
+}
+
 // Writes a state as `parse` reads it, as in "x=2,0,1 awake=true,true,false".
 pub fn State.show(self, variables: [Variable]) -> Text {
   var words = List<Text>()
