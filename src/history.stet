@@ -1,0 +1,45 @@
+// The record of a run. Step 0 is the start, and each turn leads to the next step.
+import ./moves { Snapshot, Turn }
+import ./program { Program }
+import ./state { State }
+
+// Only the first and last states are kept. Replaying the turns gives the others.
+pub type History {
+  pub readonly start: State,
+  pub readonly now: Snapshot,
+  pub readonly turns: List<Turn> = [],
+  pub readonly health: List<Bool>,      // Whether each step is healthy.
+  pub readonly moves: List<Int> = [0],  // How many moves led up to each step.
+}
+
+pub fn History.new(program: Program, start: State) -> History {
+  now = Snapshot(program, start)
+  History { start, health: [now.is_healthy], now }
+}
+
+pub fn History.step(self) -> Size { @turns.size }
+
+pub fn History.advance(edit self, program: Program, turn: Turn) {
+  next = Snapshot(program, @now.after(turn))
+  @moves.push(@moves[@turns.size] + @now.movers(turn).size)
+  @turns.push(turn)
+  @health.push(next.is_healthy)
+  @now = next
+}
+
+// The step from which the network was healthy to the end, or none if it ended unhealthy.
+pub fn recovery(health: [Bool]) -> Size? {
+  last_unhealthy = health.find_last_where(is_healthy => not is_healthy)
+  step = if last_unhealthy is some(before) { before + 1 } else { 0 }
+  if step < health.size { step } else { none }
+}
+
+// The unhealthy steps that come right after a healthy one.
+pub fn relapses(health: [Bool]) -> List<Size> {
+  var steps = List<Size>()
+  for step in 1..health.size {
+    if health[step - 1] and not health[step] { steps.push(step) }
+  }
+
+  steps
+}

@@ -1,0 +1,23 @@
+import ./samples { state_of, token_ring }
+
+test "each node that fires counts as a move" {
+  ring = token_ring(4, 5)
+  var history = History(ring, state_of([0, 1, 2, 2]))
+  history.advance(ring, :everyone)
+  expect history.now.state == state_of([0, 0, 1, 2])
+  history.advance(ring, :one(3))
+  history.advance(ring, :everyone)
+  expect history.moves == [0, 2, 3, 4] and history.health == [false, false, true, true]
+  expect history.step() == 3 and history.start == state_of([0, 1, 2, 2])
+}
+
+test "recovery is the start of the last healthy stretch" {
+  expect recovery([true, true]) == 0
+  expect recovery([false, true, false, true, true]) == 3
+  expect recovery([true, false]) is none
+}
+
+test "a relapse is a change from healthy to unhealthy" {
+  expect relapses([false, false, true]) == []
+  expect relapses([true, false, false, true, false]) == [1, 4]
+}
