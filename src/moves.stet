@@ -73,6 +73,8 @@ pub fn Snapshot.new(program: Program, take state: State) -> Snapshot {
 
 pub fn Snapshot.can_move(self, node: Node) -> Bool { @moves[node] is not none }
 
+pub fn Snapshot.is_at_rest(self) -> Bool { @moves.all(move => move is none) }
+
 // The nodes that would move in this turn.
 pub fn Snapshot.movers(self, turn: Turn) -> List<Node> {
   var movers = List<Node>()

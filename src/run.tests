@@ -1,0 +1,53 @@
+import ./history { recovery, relapses }
+import ./network { ring, tree }
+import ./program { parse }
+import ./samples { coloring, state_of, token_ring }
+
+fn briefly(scheduler: Scheduler) -> Settings { Settings { scheduler, max_steps: 200, watch: 20 } }
+
+test "the token ring recovers under any scheduler, and is then watched" (
+  seed: u32,
+  scheduler: Scheduler,
+) {
+  Run { history, ending, .. } = run(token_ring(4, 4), briefly(scheduler), seed)
+  expect ending == :watched and relapses(history.health) == []
+  expect recovery(history.health) == history.step() - 20
+}
+
+test "a seed repeats its run, and gives every scheduler the same start" (seed: u32) {
+  rules = coloring(ring(5))
+  first = run(rules, briefly(:single), seed).history
+  expect first.turns == run(rules, briefly(:single), seed).history.turns
+  expect Scheduler.all.all(other => run(rules, briefly(other), seed).history.start == first.start)
+}
+
+test "the single scheduler moves one node at a time, and may pick any that can move" {
+  rules = coloring(ring(4))
+  var firsts = List<Turn>()
+  for seed in 0..40 {
+    history =
+      run(rules, Settings { ..briefly(:single), start: state_of([0, 0, 0, 1]) }, u32(seed)).history
+    expect history.moves == List.filled_by(history.step() + 1, step => step)
+    firsts.push_unique(history.turns[0])
+  }
+
+  expect firsts.size == 3 and not firsts.has(:one(3))
+}
+
+test "a run ends when no node can move, healthy or not" {
+  goal = each(0, 1)
+  rules =
+    parse("var x: 0..9  rule down: x > 0 -> x := x - 1  healthy: root.x == {goal}", tree(1, 1))
+  result = run(rules, Settings { ..briefly(each(Scheduler.all)), start: state_of([3]) }, 0)
+  expect result.ending == :at_rest and result.history.step() == 3
+  expect result.history.now.is_healthy == (goal == 0)
+}
+
+test "the step limit ends an unhealthy run, and doesn't cut the watch short" {
+  rules = parse("var x: 0..999  rule up: x < 999 -> x := x + 1  healthy: root.x >= 201", tree(1, 1))
+  late = run(rules, Settings { ..briefly(:single), start: state_of([0]) }, 0)
+  expect late.ending == :out_of_steps and late.history.step() == 200
+
+  in_time = run(rules, Settings { ..briefly(:single), start: state_of([1]) }, 0)
+  expect in_time.ending == :watched and in_time.history.step() == 220
+}
