@@ -1,6 +1,6 @@
 // Runs the rules under a scheduler, until there's nothing more to learn.
 import random
-import ./history { History }
+import ./history { History, relapses }
 import ./moves { Snapshot, Turn }
 import ./program { Program }
 import ./state { State, scramble }
@@ -20,6 +20,11 @@ pub type Ending =
   | out_of_steps
 
 pub data Run { history: History, ending: Ending }
+
+// Whether the network righted itself, with no sign of trouble on the way.
+pub fn Run.is_good(self) -> Bool {
+  @history.now.is_healthy and relapses(@history.health).is_empty()
+}
 
 pub fn run(program: Program, settings: Settings, seed: u32) -> Run {
   // The start has a stream of its own, so that a seed gives every scheduler the same start.

@@ -1,4 +1,4 @@
-import ./history { recovery, relapses }
+import ./history { recovery }
 import ./network { ring, tree }
 import ./program { parse }
 import ./samples { coloring, state_of, token_ring }

@@ -1,0 +1,73 @@
+// Puts the result of a run into words.
+import ./history { History, recovery, relapses }
+import ./moves { Fault }
+import ./program { Program }
+import ./run { Run }
+
+// Such as "a ring of 5 nodes, K=6".
+pub fn subject(program: Program) -> Text {
+  var text = program.network.describe()
+  for (name, value) in program.constants { text.add(", {name}={value}") }
+  text
+}
+
+pub fn findings(program: Program, run: Run) -> Text {
+  var text = "{outcome(run)}\n{relapse_summary(run.history)}\n"
+  if not run.history.now.is_healthy {
+    text.add("Last state: {run.history.now.state.show(program.variables)}\n")
+  }
+
+  text
+}
+
+fn outcome(run: Run) -> Text {
+  history = run.history
+  step = recovery(history.health) else {
+    effort = moves_until(history, history.step())
+    return if run.ending is :at_rest {
+      "Stuck after {effort}: the network is unhealthy, and no node can move."
+    } else {
+      "Not recovered after {effort}, when the run reached its step limit."
+    }
+  }
+
+  recovered = if step == 0 {
+    "Healthy from the start"
+  } else {
+    "Recovered after {moves_until(history, step)}"
+  }
+
+  watched = counted(history.step() - step, "step")
+  if run.ending is :at_rest {
+    "{recovered}, and stayed healthy until no node could move."
+  } else {
+    "{recovered}, and stayed healthy for the {watched} watched."
+  }
+}
+
+fn relapse_summary(history: History) -> Text {
+  steps = relapses(history.health)
+  first = steps.first() else return "No relapses."
+  healthy = history.health.find(true) else panic("a relapse follows a healthy step")
+  place = if steps.size == 1 { "at step {first}" } else { "the first at step {first}" }
+  "{counted(steps.size, "relapse")}, {place}. It was first healthy after {moves_until(history, healthy)}."
+}
+
+fn moves_until(history: History, step: Size) -> Text { effort(history.moves[step], step) }
+
+// Steps are only worth naming if several nodes moved in one.
+fn effort(moves: Int, steps: Int) -> Text {
+  if moves == steps {
+    counted(moves, "move")
+  } else {
+    "{counted(moves, "move")} in {counted(steps, "step")}"
+  }
+}
+
+fn counted(count: Int, noun: Str) -> Text { count.with_noun(noun, "{noun}s") }
+
+// Says where the fault is in the rules, and how to meet it again.
+pub fn fault(program: Program, fault: Fault, file_name: Str, source: Str) -> Text {
+  place = if fault.node is some(node) { "at node {node}, in" } else { "in" }
+  "{fault.mistake.show(file_name, source)}\n{place} the state {fault.state.show(program.variables)}"
+}
