@@ -27,6 +27,30 @@ pub fn History.advance(edit self, program: Program, turn: Turn) {
   @now = next
 }
 
+pub data CannotMove { step: Size }
+
+// Fails if a turn would move no node.
+pub fn replay(program: Program, start: State, turns: [Turn]) -> History {
+  var history = History(program, start)
+  for step, turn in turns {
+    if history.now.movers(turn).is_empty() { fail CannotMove { step } }
+    history.advance(program, turn)
+  }
+
+  history
+}
+
+// Goes through the run again, from the start to the last step.
+pub fn History.each_step(self, program: Program, visit: fn(Size, Snapshot)) {
+  var now = Snapshot(program, @start)
+  for step, turn in @turns {
+    visit(step, now)
+    now = Snapshot(program, now.after(turn))
+  }
+
+  visit(@step(), now)
+}
+
 // The step from which the network was healthy to the end, or none if it ended unhealthy.
 pub fn recovery(health: [Bool]) -> Size? {
   last_unhealthy = health.find_last_where(is_healthy => not is_healthy)

@@ -21,3 +21,9 @@ test "a relapse is a change from healthy to unhealthy" {
   expect relapses([false, false, true]) == []
   expect relapses([true, false, false, true, false]) == [1, 4]
 }
+
+test "a replay refuses a turn in which no node can move" {
+  ring = token_ring(3, 4)
+  expect replay(ring, state_of([0, 0, 0]), [:one(0), :one(1)]).now.state == state_of([1, 1, 0])
+  expect replay(ring, state_of([0, 0, 0]), [:one(0), :one(2)]) fails CannotMove { step: 1 }
+}

@@ -108,3 +108,22 @@ test "a reader that goes away ends the tool with 141" with scenarios {
     expect process.wait_for_exit(1m) == 141
   })
 }
+
+test "an unhealthy cycle is reported" with scenarios {
+  with_tool(() => {
+    expect_report("coloring --ring 4 --scheduler simultaneous --start color=2,2,2,2", 1, [
+      "Never recovers: after 12 moves in 3 steps, it's back in an earlier state, and can repeat forever.",
+      "No relapses.",
+      "Unhealthy cycle of 8 moves in 2 steps: step 3 has the same state as step 1.",
+    ])
+
+    write_file("blink", "var x: bool  rule flip: true -> x := not x  healthy: root.x")
+    expect_report("blink --tree 1 --start x=true --steps 3", 1, [
+      "Not recovered after 3 moves, when the run reached its step limit.",
+      "2 relapses, the first at step 1. It was first healthy after 0 moves.",
+      "Last state: x=false",
+      "Unhealthy cycle of 2 moves: step 3 has the same state as step 1.",
+      "It passes through healthy states, but always relapses.",
+    ])
+  })
+}

@@ -85,7 +85,7 @@ pub fn Snapshot.movers(self, turn: Turn) -> List<Node> {
   movers
 }
 
-fn Turn.includes(self, node: Node) -> Bool { self is :everyone or self == :one(node) }
+pub fn Turn.includes(self, node: Node) -> Bool { self is :everyone or self == :one(node) }
 
 // Returns the state after the turn. Every move was worked out before any is applied.
 pub fn Snapshot.after(self, turn: Turn) -> State {

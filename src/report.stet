@@ -2,7 +2,7 @@
 import ./history { History, recovery, relapses }
 import ./moves { Fault }
 import ./program { Program }
-import ./run { Run }
+import ./run { Run, Sighting }
 
 // Such as "a ring of 5 nodes, K=6".
 pub fn subject(program: Program) -> Text {
@@ -13,8 +13,29 @@ pub fn subject(program: Program) -> Text {
 
 pub fn findings(program: Program, run: Run) -> Text {
   var text = "{outcome(run)}\n{relapse_summary(run.history)}\n"
-  if not run.history.now.is_healthy {
+  if not run.history.now.is_healthy and run.ending is not :cycling {
     text.add("Last state: {run.history.now.state.show(program.variables)}\n")
+  }
+
+  if run.sighting is some(sighting) { text.add(cycle_summary(program, sighting)) }
+
+  text
+}
+
+fn cycle_summary(program: Program, sighting: Sighting) -> Text {
+  lap = sighting.cycle.lap
+  length = moves_until(lap, lap.step())
+  end = sighting.step + lap.step()
+  var text = "Unhealthy cycle of {length}: step {end} has the same state as step {sighting.step}.\n"
+  if lap.health.has(true) {
+    text.add("It passes through healthy states, but always relapses.\n")
+  }
+
+  starved = sighting.cycle.starved(program)
+  if not starved.is_empty() {
+    nodes = starved.map(node => "{node}").join(", ")
+    text.add("It's unfair to {if starved.size == 1 { "node" } else { "nodes" }} {nodes}, ")
+    text.add("which could move at every step without ever being picked.\n")
   }
 
   text
@@ -26,6 +47,8 @@ fn outcome(run: Run) -> Text {
     effort = moves_until(history, history.step())
     return if run.ending is :at_rest {
       "Stuck after {effort}: the network is unhealthy, and no node can move."
+    } else if run.ending is :cycling {
+      "Never recovers: after {effort}, it's back in an earlier state, and can repeat forever."
     } else {
       "Not recovered after {effort}, when the run reached its step limit."
     }

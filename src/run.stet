@@ -1,5 +1,6 @@
 // Runs the rules under a scheduler, until there's nothing more to learn.
 import random
+import ./cycle { Cycle, Lookout }
 import ./history { History, relapses }
 import ./moves { Snapshot, Turn }
 import ./program { Program }
@@ -17,13 +18,17 @@ pub data Settings {
 pub type Ending =
   | at_rest  // No node can move.
   | watched  // It stayed healthy for as long as it was watched.
+  | cycling  // The scheduler can repeat the cycle forever.
   | out_of_steps
 
-pub data Run { history: History, ending: Ending }
+// A cycle, and the step of the run at which it began.
+pub data Sighting { cycle: Cycle, step: Size }
+
+pub data Run { history: History, ending: Ending, sighting: Sighting? }
 
 // Whether the network righted itself, with no sign of trouble on the way.
 pub fn Run.is_good(self) -> Bool {
-  @history.now.is_healthy and relapses(@history.health).is_empty()
+  @history.now.is_healthy and relapses(@history.health).is_empty() and @sighting is none
 }
 
 pub fn run(program: Program, settings: Settings, seed: u32) -> Run {
@@ -32,10 +37,18 @@ pub fn run(program: Program, settings: Settings, seed: u32) -> Run {
   start = settings.start else scramble(program.variables, program.network, edit scrambling)
 
   var history = History(program, start), healthy_states = 0
+  var lookout = Lookout(), sighting: Sighting? = none
   loop {
+    if sighting is none and lookout.notice(program, history) is some(cycle) {
+      sighting = Sighting { step: history.step() - cycle.lap.step(), cycle }
+
+      // Chance may still lead the single scheduler out of the cycle.
+      if settings.scheduler is not :single { return Run { history, ending: :cycling, sighting } }
+    }
+
     healthy_states = if history.now.is_healthy { healthy_states + 1 } else { 0 }
     if ending_for(history, healthy_states, settings) is some(ending) {
-      return Run { history, ending }
+      return Run { history, ending, sighting }
     }
 
     turn = match settings.scheduler {

@@ -51,3 +51,27 @@ test "the step limit ends an unhealthy run, and doesn't cut the watch short" {
   in_time = run(rules, Settings { ..briefly(:single), start: state_of([1]) }, 0)
   expect in_time.ending == :watched and in_time.history.step() == 220
 }
+
+test "simultaneous moves can repeat forever" {
+  result =
+    run(coloring(ring(4)), Settings { ..briefly(:simultaneous), start: state_of([2, 2, 2, 2]) }, 0)
+  expect result.ending == :cycling and result.history.step() == 3 and not result.is_good()
+  expect result.sighting is some(found) and found.step == 1 and found.cycle.lap.step() == 2
+}
+
+test "the single scheduler goes on past a cycle, which still counts against the rules" {
+  // Node 0 flips for as long as node 1 waits.
+  source = """
+    var x: 0..1
+    rule flip: (if id == 0 then right.x else x) == 0 -> x := 1 - x
+    healthy: root.right.x == 1
+    """
+  rules = parse(source, ring(2))
+  results = List.filled_by(20, seed => {
+    run(rules, Settings { ..briefly(:single), start: state_of([0, 0]) }, u32(seed))
+  })
+
+  expect results.all(result => result.ending == :at_rest and result.history.now.is_healthy)
+  expect results.all(result => result.is_good() == (result.history.step() < 3))
+  expect results.any(result => result.sighting is not none)
+}
