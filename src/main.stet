@@ -1,11 +1,13 @@
 // The command: reads the options and files, runs the rules, and prints the report.
 import cli
 import io
+import ./history { CannotMove }
 import ./moves { Fault }
 import ./network { Network }
 import ./program { Program }
 import ./report
 import ./run { Scheduler, Settings }
+import ./script
 import ./state
 import ./tokens { Mistake }
 
@@ -15,20 +17,22 @@ type Positive = u32 where it >= 1, "must be at least 1"
 // Scrambles a network, runs the rules on it, and reports whether it rights itself.
 data Options {
   rules: cli.File,
-  ring: RingSize?,                 // run on a ring of N nodes
-  tree: Positive?,                 // run on a balanced tree of N nodes
-  branches: Positive?,             // the children of each node of --tree (default: 2)
-  graph: cli.File?,                // run on a graph whose lines each have a node and its neighbors
-  set: List<(Text, Text)>,         // replace the value of a constant
+  ring: RingSize?,  // run on a ring of N nodes
+  tree: Positive?,  // run on a balanced tree of N nodes
+  branches: Positive?,  // the children of each node of --tree (default: 2)
+  graph: cli.File?,  // run on a graph whose lines each have a node and its neighbors
+  set: List<(Text, Text)>,  // replace the value of a constant
   scheduler: Scheduler = :single,  // who moves at each step
-  seed: u32?,                      // repeat an earlier run
-  start: Text?,                    // start from a state such as 'x=2,0,1', without scrambling
-  steps: u32 = 100_000,            // give up if the network is unhealthy after this many steps
-  watch: u32 = 1000,               // how many steps to watch for a relapse
+  seed: u32?,  // repeat an earlier run
+  start: Text?,  // start from a state such as 'x=2,0,1', without scrambling
+  steps: u32 = 100_000,  // give up if the network is unhealthy after this many steps
+  watch: u32 = 1000,  // how many steps to watch for a relapse
+  replay: cli.FileOrDash?,  // take the state and turns from a report, or from - for standard input
 }
   where Int(ring is not none) + Int(tree is not none) + Int(graph is not none) == 1,
     "choose one of --ring, --tree and --graph",
-    branches is none or tree is not none, "--branches needs --tree"
+    branches is none or tree is not none, "--branches needs --tree",
+    replay is none or start is none, "--replay has its own start"
 
 Options is cli.Cli {
   rules as "RULES",
@@ -101,10 +105,34 @@ fn run_once(options: Options, loaded: Program) -> Output {
   Output { text: "{heading}\n\n{report.findings(loaded, result)}", is_good: result.is_good() }
 }
 
+fn replay(file: cli.FileOrDash, loaded: Program) -> Output {
+  bytes = io.reader_or_stdin(file.path()).read_all() catch e { fail refuse("{e}") }
+  given = script.parse(bytes.utf8_lossy(), loaded) catch e { fail refuse("--replay: {e.message}") }
+  result = run.follow(loaded, given) catch CannotMove(refused) {
+    who = match given.turns[refused.step] {
+      :one(node) => "node {node} can't"
+      :everyone => "no node can"
+    }
+
+    fail refuse("--replay: {who} move at step {refused.step}")
+  }
+
+  heading = "On {report.subject(loaded)}, replayed"
+  verdict = report.replay_verdict(result.history)
+  Output {
+    text: "{heading}\n\n{verdict}\n{report.findings(loaded, result)}",
+    is_good: result.is_good(),
+  }
+}
+
+fn run_or_replay(options: Options, loaded: Program) -> Output {
+  if options.replay is some(file) { replay(file, loaded) } else { run_once(options, loaded) }
+}
+
 fn perform(options: Options) -> Output {
   source = read(options.rules)
   loaded = load_program(options, source)
-  run_once(options, loaded) catch Fault(fault) {
+  run_or_replay(options, loaded) catch Fault(fault) {
     fail Refusal { message: report.fault(loaded, fault, options.rules.text(), source) }
   }
 }

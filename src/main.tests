@@ -115,6 +115,9 @@ test "an unhealthy cycle is reported" with scenarios {
       "Never recovers: after 12 moves in 3 steps, it's back in an earlier state, and can repeat forever.",
       "No relapses.",
       "Unhealthy cycle of 8 moves in 2 steps: step 3 has the same state as step 1.",
+      "To replay it, give this report to --replay.",
+      "state: color=0,0,0,0",
+      "turns: all all",
     ])
 
     write_file("blink", "var x: bool  rule flip: true -> x := not x  healthy: root.x")
@@ -124,6 +127,33 @@ test "an unhealthy cycle is reported" with scenarios {
       "Last state: x=false",
       "Unhealthy cycle of 2 moves: step 3 has the same state as step 1.",
       "It passes through healthy states, but always relapses.",
+      "To replay it, give this report to --replay.",
+      "state: x=false",
+      "turns: 0 0",
     ])
+  })
+}
+
+test "a reported cycle returns to its state when the report is replayed" with scenarios {
+  with_tool(() => {
+    found = run_command("coloring --ring 5 --scheduler simultaneous --start color=1,1,1,1,1")
+    replayed = run_command("coloring --ring 5 --replay -", input: found.stdout)
+    expect replayed.exit_code == 1
+    expect replayed.stdout.contains("The replay ends in exactly the state that it began in.")
+    expect replayed.stdout.lines().last_items(2) == found.stdout.lines().last_items(2)
+  })
+}
+
+test "turns can be written by hand, and have to be legal" with scenarios {
+  with_tool(() => {
+    write_file("good", "state: x=0,1,2\nturns: 1 2")
+    expect_report("token --ring 3 --replay good", 0, [
+      "The replay doesn't end in the state that it began in.",
+      "Recovered after 1 move, and stayed healthy for the 1 step watched.",
+      "No relapses.",
+    ])
+
+    expect run_command("token --ring 3 --replay -", input: "state: x=0,1,2\nturns: 1 1")
+      == CommandResult { exit_code: 2, stderr: "settle: --replay: node 1 can't move at step 1\n" }
   })
 }

@@ -89,7 +89,7 @@ pub fn Turn.includes(self, node: Node) -> Bool { self is :everyone or self == :o
 
 // Returns the state after the turn. Every move was worked out before any is applied.
 pub fn Snapshot.after(self, turn: Turn) -> State {
-  var state = @state
+  var state = copy @state
   for node, found in @moves {
     if found is some(move) and turn.includes(node) { state.set_node(node, move.values) }
   }

@@ -3,6 +3,7 @@ import ./history { History, recovery, relapses }
 import ./moves { Fault }
 import ./program { Program }
 import ./run { Run, Sighting }
+import ./script { Script }
 
 // Such as "a ring of 5 nodes, K=6".
 pub fn subject(program: Program) -> Text {
@@ -38,7 +39,16 @@ fn cycle_summary(program: Program, sighting: Sighting) -> Text {
     text.add("which could move at every step without ever being picked.\n")
   }
 
-  text
+  script = Script { start: lap.start, turns: lap.turns }
+  text + "To replay it, give this report to --replay.\n{script.show(program)}"
+}
+
+pub fn replay_verdict(history: History) -> Str {
+  if history.now.state == history.start {
+    "The replay ends in exactly the state that it began in."
+  } else {
+    "The replay doesn't end in the state that it began in."
+  }
 }
 
 fn outcome(run: Run) -> Text {
@@ -49,6 +59,8 @@ fn outcome(run: Run) -> Text {
       "Stuck after {effort}: the network is unhealthy, and no node can move."
     } else if run.ending is :cycling {
       "Never recovers: after {effort}, it's back in an earlier state, and can repeat forever."
+    } else if run.ending is :replayed {
+      "Not recovered after {effort}, when the turns ran out."
     } else {
       "Not recovered after {effort}, when the run reached its step limit."
     }

@@ -1,9 +1,10 @@
 // Runs the rules under a scheduler, until there's nothing more to learn.
 import random
 import ./cycle { Cycle, Lookout }
-import ./history { History, relapses }
+import ./history { CannotMove, History, relapses }
 import ./moves { Snapshot, Turn }
 import ./program { Program }
+import ./script { Script }
 import ./state { State, scramble }
 
 pub type Scheduler = single | simultaneous
@@ -20,6 +21,7 @@ pub type Ending =
   | watched  // It stayed healthy for as long as it was watched.
   | cycling  // The scheduler can repeat the cycle forever.
   | out_of_steps
+  | replayed
 
 // A cycle, and the step of the run at which it began.
 pub data Sighting { cycle: Cycle, step: Size }
@@ -31,40 +33,67 @@ pub fn Run.is_good(self) -> Bool {
   @history.now.is_healthy and relapses(@history.health).is_empty() and @sighting is none
 }
 
+// A run that hasn't ended yet.
+type Progress { history: History, lookout: Lookout, sighting: Sighting? = none }
+
+fn Progress.new(program: Program, start: State) -> Progress {
+  var progress = Progress { history: History(program, start), lookout: Lookout() }
+  progress.look_for_cycle(program)
+  progress
+}
+
+fn Progress.advance(edit self, program: Program, turn: Turn) {
+  @history.advance(program, turn)
+  @look_for_cycle(program)
+}
+
+fn Progress.look_for_cycle(edit self, program: Program) {
+  if @sighting is none and @lookout.notice(program, @history) is some(cycle) {
+    @sighting = Sighting { step: @history.step() - cycle.lap.step(), cycle }
+  }
+}
+
+fn Progress.end(take self, ending: Ending) -> Run {
+  Run { history: @history, ending, sighting: @sighting }
+}
+
 pub fn run(program: Program, settings: Settings, seed: u32) -> Run {
   // The start has a stream of its own, so that a seed gives every scheduler the same start.
   var scrambling = random.stream(seed, 0), scheduling = random.stream(seed, 1)
   start = settings.start else scramble(program.variables, program.network, edit scrambling)
 
-  var history = History(program, start), healthy_states = 0
-  var lookout = Lookout(), sighting: Sighting? = none
+  var progress = Progress(program, start), healthy_states = 0
   loop {
-    if sighting is none and lookout.notice(program, history) is some(cycle) {
-      sighting = Sighting { step: history.step() - cycle.lap.step(), cycle }
-
-      // Chance may still lead the single scheduler out of the cycle.
-      if settings.scheduler is not :single { return Run { history, ending: :cycling, sighting } }
-    }
-
-    healthy_states = if history.now.is_healthy { healthy_states + 1 } else { 0 }
-    if ending_for(history, healthy_states, settings) is some(ending) {
-      return Run { history, ending, sighting }
-    }
+    healthy_states = if progress.history.now.is_healthy { healthy_states + 1 } else { 0 }
+    if progress.ending(healthy_states, settings) is some(ending) { return progress.end(ending) }
 
     turn = match settings.scheduler {
-      :single => any_one(history.now, edit scheduling)
+      :single => any_one(progress.history.now, edit scheduling)
       :simultaneous => Turn.everyone
     }
 
-    history.advance(program, turn)
+    progress.advance(program, turn)
   }
 }
 
+pub fn follow(program: Program, script: Script) -> Run {
+  var progress = Progress(program, script.start)
+  for step, turn in script.turns {
+    if progress.history.now.movers(turn).is_empty() { fail CannotMove { step } }
+    progress.advance(program, turn)
+  }
+
+  ending: Ending = if progress.history.now.is_at_rest() { :at_rest } else { :replayed }
+  progress.end(ending)
+}
+
 // `healthy_states` is how many states in a row have been healthy, up to this one.
-fn ending_for(history: History, healthy_states: Int, settings: Settings) -> Ending? {
-  if history.now.is_at_rest() { return :at_rest }
+fn Progress.ending(self, healthy_states: Int, settings: Settings) -> Ending? {
+  // Chance may still lead the single scheduler out of a cycle.
+  if @sighting is not none and settings.scheduler is not :single { return :cycling }
+  if @history.now.is_at_rest() { return :at_rest }
   if healthy_states > settings.watch { return :watched }
-  if not history.now.is_healthy and history.step() >= settings.max_steps { return :out_of_steps }
+  if not @history.now.is_healthy and @history.step() >= settings.max_steps { return :out_of_steps }
   none
 }
 
