@@ -41,7 +41,7 @@ pub fn replay(program: Program, start: State, turns: [Turn]) -> History {
 }
 
 // Goes through the run again, from the start to the last step.
-pub fn History.each_step(self, program: Program, visit: fn(Size, Snapshot)) {
+pub fn History.each_step<E>(self, program: Program, visit: fn(Size, Snapshot) fails E) {
   var now = Snapshot(program, @start)
   for step, turn in @turns {
     visit(step, now)

@@ -6,9 +6,10 @@ import ./moves { Fault }
 import ./network { Network }
 import ./program { Program }
 import ./report
-import ./run { Scheduler, Settings }
+import ./run { Run, Scheduler, Settings }
 import ./script
 import ./state
+import ./timeline { Detail }
 import ./tokens { Mistake }
 
 type RingSize = u32 where it >= 2, "must be at least 2"
@@ -27,6 +28,7 @@ data Options {
   start: Text?,  // start from a state such as 'x=2,0,1', without scrambling
   steps: u32 = 100_000,  // give up if the network is unhealthy after this many steps
   watch: u32 = 1000,  // how many steps to watch for a relapse
+  timeline: Detail = :brief,  // how much of the run to draw
   replay: cli.FileOrDash?,  // take the state and turns from a report, or from - for standard input
 }
   where Int(ring is not none) + Int(tree is not none) + Int(graph is not none) == 1,
@@ -40,13 +42,12 @@ Options is cli.Cli {
   tree as "--tree N",
   set as "--set NAME=VALUE",
   scheduler as "--scheduler",
+  timeline as "--timeline",
   start as "--start STATE"
 }
 
 // Input that can't be used, with the whole message for the user.
 type Refusal { message: Text }
-
-data Output { text: Text, is_good: Bool }
 
 fn refuse(message: Str) -> Refusal { Refusal { message: "settle: {message}" } }
 
@@ -98,17 +99,10 @@ fn settings_for(options: Options, loaded: Program) -> Settings {
   settings
 }
 
-fn run_once(options: Options, loaded: Program) -> Output {
-  seed = options.seed else u32(Random.below(1_000_000))
-  result = run.run(loaded, settings_for(options, loaded), seed)
-  heading = "On {report.subject(loaded)}, {options.scheduler.name} scheduler, seed {seed}"
-  Output { text: "{heading}\n\n{report.findings(loaded, result)}", is_good: result.is_good() }
-}
-
-fn replay(file: cli.FileOrDash, loaded: Program) -> Output {
+fn replay(file: cli.FileOrDash, loaded: Program) -> Run {
   bytes = io.reader_or_stdin(file.path()).read_all() catch e { fail refuse("{e}") }
   given = script.parse(bytes.utf8_lossy(), loaded) catch e { fail refuse("--replay: {e.message}") }
-  result = run.follow(loaded, given) catch CannotMove(refused) {
+  run.follow(loaded, given) catch CannotMove(refused) {
     who = match given.turns[refused.step] {
       :one(node) => "node {node} can't"
       :everyone => "no node can"
@@ -116,37 +110,50 @@ fn replay(file: cli.FileOrDash, loaded: Program) -> Output {
 
     fail refuse("--replay: {who} move at step {refused.step}")
   }
+}
 
-  heading = "On {report.subject(loaded)}, replayed"
-  verdict = report.replay_verdict(result.history)
-  Output {
-    text: "{heading}\n\n{verdict}\n{report.findings(loaded, result)}",
-    is_good: result.is_good(),
+// Prints the report, and returns whether the network righted itself.
+fn perform(options: Options, loaded: Program, print: fn([u8]) fails io.Error) -> Bool {
+  subject = report.subject(loaded)
+  if options.replay is some(file) {
+    result = replay(file, loaded)
+    print("On {subject}, replayed\n\n")
+    timeline.write(loaded, result, options.timeline, print)
+    print("{report.replay_verdict(result.history)}\n{report.findings(loaded, result)}")
+    return result.is_good()
   }
+
+  settings = settings_for(options, loaded)
+  seed = options.seed else u32(Random.below(1_000_000))
+  result = run.run(loaded, settings, seed)
+  print("On {subject}, {options.scheduler.name} scheduler, seed {seed}\n\n")
+  timeline.write(loaded, result, options.timeline, print)
+  print(report.findings(loaded, result))
+  result.is_good()
 }
 
-fn run_or_replay(options: Options, loaded: Program) -> Output {
-  if options.replay is some(file) { replay(file, loaded) } else { run_once(options, loaded) }
-}
-
-fn perform(options: Options) -> Output {
+fn load_and_perform(options: Options) -> Bool {
   source = read(options.rules)
   loaded = load_program(options, source)
-  run_or_replay(options, loaded) catch Fault(fault) {
+  var is_good = false
+  io.with_stdout(print => is_good = perform(options, loaded, print)) catch Fault(fault) {
     fail Refusal { message: report.fault(loaded, fault, options.rules.text(), source) }
   }
+
+  is_good
 }
 
 fn main() -> u8 {
   options = cli.read<Options>("settle") catch e { return cli.report(e) }
-  output = perform(options) catch refusal {
-    io.print_error(refusal.message)
-    return 2
+  is_good = load_and_perform(options) catch failure {
+    match failure {
+      Refusal(refusal) => {
+        io.print_error(refusal.message)
+        return 2
+      }
+      io.Error(e) => return io.report(3, "settle: the output is incomplete: {e}")
+    }
   }
 
-  io.with_stdout(print => print(output.text)) catch e {
-    return io.report(3, "settle: the output is incomplete: {e}")
-  }
-
-  if output.is_good { 0 } else { 1 }
+  if is_good { 0 } else { 1 }
 }

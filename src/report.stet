@@ -26,7 +26,7 @@ pub fn findings(program: Program, run: Run) -> Text {
 fn cycle_summary(program: Program, sighting: Sighting) -> Text {
   lap = sighting.cycle.lap
   length = moves_until(lap, lap.step())
-  end = sighting.step + lap.step()
+  end = sighting.end()
   var text = "Unhealthy cycle of {length}: step {end} has the same state as step {sighting.step}.\n"
   if lap.health.has(true) {
     text.add("It passes through healthy states, but always relapses.\n")

@@ -26,6 +26,9 @@ pub type Ending =
 // A cycle, and the step of the run at which it began.
 pub data Sighting { cycle: Cycle, step: Size }
 
+// The step at which the cycle closed.
+pub fn Sighting.end(self) -> Int { @step + @cycle.lap.step() }
+
 pub data Run { history: History, ending: Ending, sighting: Sighting? }
 
 // Whether the network righted itself, with no sign of trouble on the way.
