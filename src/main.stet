@@ -28,6 +28,7 @@ data Options {
   start: Text?,  // start from a state such as 'x=2,0,1', without scrambling
   steps: u32 = 100_000,  // give up if the network is unhealthy after this many steps
   watch: u32 = 1000,  // how many steps to watch for a relapse
+  search: Positive?,  // how many states the unhelpful scheduler may look ahead
   timeline: Detail = :brief,  // how much of the run to draw
   replay: cli.FileOrDash?,  // take the state and turns from a report, or from - for standard input
 }
@@ -88,6 +89,7 @@ fn settings_for(options: Options, loaded: Program) -> Settings {
     scheduler: options.scheduler,
     max_steps: options.steps,
     watch: options.watch,
+    search: options.search.map(limit => Size(limit)),
   }
 
   if options.start is some(text) {

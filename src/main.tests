@@ -157,3 +157,29 @@ test "turns can be written by hand, and have to be legal" with scenarios {
       == CommandResult { exit_code: 2, stderr: "settle: --replay: node 1 can't move at step 1\n" }
   })
 }
+
+test "the unhelpful scheduler says how far it searched" with scenarios {
+  with_tool(() => {
+    write_file("down", countdown + "healthy: root.x == 0")
+    arguments = "down --ring 2 --scheduler unhelpful --start x=1,9"
+    expect_report(arguments, 0, [
+      "Recovered after 10 moves, and stayed healthy until no node could move.",
+      "No relapses.",
+      "No order of single moves from this start does worse: the search covered 20 reachable states.",
+    ])
+    expect run_command("{arguments} --search 4").stdout.lines().last()
+      == "A worse order of moves may exist: the search stopped at 4 states (--search)."
+    expect run_command("{arguments} --steps 4").stdout.lines().last()
+      == "Every order of single moves from this start recovers in the end: raise --steps."
+  })
+}
+
+test "an unfair cycle names the nodes that it starves" with scenarios {
+  with_tool(() => {
+    write_file("idle", "var x: bool  rule r: not x -> x := id > 0  healthy: any(n in nodes: n.x)")
+    expect run_command("idle --ring 3 --scheduler unhelpful --start x=false,false,false").stdout
+      .contains(
+        "It's unfair to nodes 1, 2, which could move at every step without ever being picked."
+      )
+  })
+}

@@ -1,4 +1,5 @@
 // Puts the result of a run into words.
+import ./adversary { Coverage }
 import ./history { History, recovery, relapses }
 import ./moves { Fault }
 import ./program { Program }
@@ -18,9 +19,24 @@ pub fn findings(program: Program, run: Run) -> Text {
     text.add("Last state: {run.history.now.state.show(program.variables)}\n")
   }
 
+  if run.coverage is some(coverage) { text.add(search_summary(coverage, run)) }
   if run.sighting is some(sighting) { text.add(cycle_summary(program, sighting)) }
 
   text
+}
+
+fn search_summary(coverage: Coverage, run: Run) -> Text {
+  match coverage {
+    :slowest(states) if run.is_good() => {
+      "No order of single moves from this start does worse: the search covered {counted(states, "reachable state")}.\n"
+    }
+    :slowest(_) =>
+      "Every order of single moves from this start recovers in the end: raise --steps.\n"
+    :cut_short(states) if run.is_good() => {
+      "A worse order of moves may exist: the search stopped at {counted(states, "state")} (--search).\n"
+    }
+    :cut_short(_) | :failure => ""
+  }
 }
 
 fn cycle_summary(program: Program, sighting: Sighting) -> Text {

@@ -1,19 +1,22 @@
 // Runs the rules under a scheduler, until there's nothing more to learn.
 import random
+import ./adversary { Adversary, Coverage }
 import ./cycle { Cycle, Lookout }
 import ./history { CannotMove, History, relapses }
 import ./moves { Snapshot, Turn }
 import ./program { Program }
 import ./script { Script }
+import ./search { default_limit }
 import ./state { State, scramble }
 
-pub type Scheduler = single | simultaneous
+pub type Scheduler = single | simultaneous | unhelpful
 
 pub data Settings {
   scheduler: Scheduler,
   start: State? = none,  // If there's none, the network is scrambled.
   max_steps: Size,       // From this step on, an unhealthy state ends the run.
   watch: Size,           // This many steps after recovery end the run.
+  search: Size? = none,  // How many states the unhelpful scheduler may look at in one search.
 }
 
 pub type Ending =
@@ -29,7 +32,7 @@ pub data Sighting { cycle: Cycle, step: Size }
 // The step at which the cycle closed.
 pub fn Sighting.end(self) -> Int { @step + @cycle.lap.step() }
 
-pub data Run { history: History, ending: Ending, sighting: Sighting? }
+pub data Run { history: History, ending: Ending, sighting: Sighting?, coverage: Coverage? }
 
 // Whether the network righted itself, with no sign of trouble on the way.
 pub fn Run.is_good(self) -> Bool {
@@ -56,8 +59,8 @@ fn Progress.look_for_cycle(edit self, program: Program) {
   }
 }
 
-fn Progress.end(take self, ending: Ending) -> Run {
-  Run { history: @history, ending, sighting: @sighting }
+fn Progress.end(take self, ending: Ending, coverage: Coverage? = none) -> Run {
+  Run { history: @history, ending, sighting: @sighting, coverage }
 }
 
 pub fn run(program: Program, settings: Settings, seed: u32) -> Run {
@@ -66,12 +69,23 @@ pub fn run(program: Program, settings: Settings, seed: u32) -> Run {
   start = settings.start else scramble(program.variables, program.network, edit scrambling)
 
   var progress = Progress(program, start), healthy_states = 0
+  var adversary = Adversary(settings.search else default_limit(program.network))
   loop {
     healthy_states = if progress.history.now.is_healthy { healthy_states + 1 } else { 0 }
-    if progress.ending(healthy_states, settings) is some(ending) { return progress.end(ending) }
+    ending = progress.ending(healthy_states, settings)
+
+    // The watch goes on for as long as the adversary knows of more harm to do.
+    if settings.scheduler is :unhelpful and (ending is none or ending == :watched) {
+      if adversary.next_move(program, progress.history.now) is some(node) {
+        progress.advance(program, :one(node))
+        continue
+      }
+    }
+
+    if ending is some(reason) { return progress.end(reason, adversary.coverage) }
 
     turn = match settings.scheduler {
-      :single => any_one(progress.history.now, edit scheduling)
+      :single | :unhelpful => any_one(progress.history.now, edit scheduling)
       :simultaneous => Turn.everyone
     }
 

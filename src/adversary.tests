@@ -1,0 +1,49 @@
+import ./history { recovery, relapses }
+import ./network { ring, tree }
+import ./program { parse }
+import ./run { Run, Settings }
+import ./samples { state_of, token_ring }
+
+fn against(program: Program, start: [Int], search: Size = 10_000, watch: Size = 5) -> Run {
+  run.run(
+    program,
+    Settings { scheduler: :unhelpful, start: state_of(start), max_steps: 9999, watch, search },
+    0,
+  )
+}
+
+test "it finds the cycle in a token ring that has too few states" {
+  result = against(token_ring(5, 3), [0, 0, 2, 1, 0])
+  expect result.ending == :cycling and result.coverage == :failure
+}
+
+test "it steers into a deadlock" {
+  // Whichever node moves first blocks the other, and only node 0 should.
+  source = "var x: 0..1  rule grab: x + left.x == 0 -> x := 1  healthy: root.x == 1"
+  result = against(parse(source, ring(2)), [0, 0])
+  expect result.ending == :at_rest and result.history.turns == [:one(1)]
+}
+
+test "it reaches a relapse that lies beyond the watch" {
+  source = "var x: 0..99  rule up: x < 99 -> x := x + 1  healthy: root.x != 50"
+  result = against(parse(source, tree(1, 1)), [0])
+  expect relapses(result.history.health) == [50] and recovery(result.history.health) == 51
+}
+
+test "it takes the slowest way to recover" {
+  // Node 1 can count down for as long as node 0 is kept waiting.
+  source = "var x: 0..9  rule down: x > 0 -> x := x - 1  healthy: root.x == 0"
+  result = against(parse(source, ring(2)), [1, 9])
+  expect recovery(result.history.health) == 10 and result.coverage == :slowest(20)
+}
+
+test "with a small search, it still delays recovery far more than chance does" {
+  rules = token_ring(12, 13)
+  start = List.filled_by(12, node => (12 - node) % 12)
+  result = against(rules, start, search: 20)
+  expect result.coverage == :cut_short(20) and result.is_good()
+
+  settings = Settings { scheduler: :single, start: state_of(start), max_steps: 9999, watch: 5 }
+  by_chance = recovery(run.run(rules, settings, 0).history.health) else panic("it recovers")
+  expect recovery(result.history.health) is some(slow) and slow > 2 * by_chance
+}
