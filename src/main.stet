@@ -11,6 +11,7 @@ import ./script
 import ./state
 import ./timeline { Detail }
 import ./tokens { Mistake }
+import ./trials { run_trials }
 
 type RingSize = u32 where it >= 2, "must be at least 2"
 type Positive = u32 where it >= 1, "must be at least 1"
@@ -18,24 +19,26 @@ type Positive = u32 where it >= 1, "must be at least 1"
 // Scrambles a network, runs the rules on it, and reports whether it rights itself.
 data Options {
   rules: cli.File,
-  ring: RingSize?,  // run on a ring of N nodes
-  tree: Positive?,  // run on a balanced tree of N nodes
-  branches: Positive?,  // the children of each node of --tree (default: 2)
-  graph: cli.File?,  // run on a graph whose lines each have a node and its neighbors
-  set: List<(Text, Text)>,  // replace the value of a constant
+  ring: RingSize?,                 // run on a ring of N nodes
+  tree: Positive?,                 // run on a balanced tree of N nodes
+  branches: Positive?,             // the children of each node of --tree (default: 2)
+  graph: cli.File?,                // run on a graph whose lines each have a node and its neighbors
+  set: List<(Text, Text)>,         // replace the value of a constant
   scheduler: Scheduler = :single,  // who moves at each step
-  seed: u32?,  // repeat an earlier run
-  start: Text?,  // start from a state such as 'x=2,0,1', without scrambling
-  steps: u32 = 100_000,  // give up if the network is unhealthy after this many steps
-  watch: u32 = 1000,  // how many steps to watch for a relapse
-  search: Positive?,  // how many states the unhelpful scheduler may look ahead
-  timeline: Detail = :brief,  // how much of the run to draw
-  replay: cli.FileOrDash?,  // take the state and turns from a report, or from - for standard input
+  seed: u32?,                      // repeat an earlier run
+  trials: Positive?,               // make N runs, each with the next seed, and sum them up
+  start: Text?,                    // start from a state such as 'x=2,0,1', without scrambling
+  steps: u32 = 100_000,            // give up if the network is unhealthy after this many steps
+  watch: u32 = 1000,               // how many steps to watch for a relapse
+  search: Positive?,               // how many states the unhelpful scheduler may look ahead
+  timeline: Detail = :brief,       // how much of the run to draw
+  replay: cli.FileOrDash?,         // take the state and turns from a report
 }
   where Int(ring is not none) + Int(tree is not none) + Int(graph is not none) == 1,
     "choose one of --ring, --tree and --graph",
     branches is none or tree is not none, "--branches needs --tree",
-    replay is none or start is none, "--replay has its own start"
+    replay is none or start is none, "--replay has its own start",
+    replay is none or trials is none, "--replay makes just one run"
 
 Options is cli.Cli {
   rules as "RULES",
@@ -127,8 +130,15 @@ fn perform(options: Options, loaded: Program, print: fn([u8]) fails io.Error) ->
 
   settings = settings_for(options, loaded)
   seed = options.seed else u32(Random.below(1_000_000))
+  heading = "On {subject}, {options.scheduler.name} scheduler"
+  if options.trials is some(count) {
+    summary = run_trials(loaded, settings, seed, count)
+    print("{heading}, {Int(count).with_noun("run", "runs")} from seed {seed}\n\n{summary.show()}")
+    return summary.is_good()
+  }
+
   result = run.run(loaded, settings, seed)
-  print("On {subject}, {options.scheduler.name} scheduler, seed {seed}\n\n")
+  print("{heading}, seed {seed}\n\n")
   timeline.write(loaded, result, options.timeline, print)
   print(report.findings(loaded, result))
   result.is_good()

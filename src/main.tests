@@ -183,3 +183,14 @@ test "an unfair cycle names the nodes that it starves" with scenarios {
       )
   })
 }
+
+test "trials name a seed that shows the trouble" with scenarios {
+  with_tool(() => {
+    arguments = "coloring --ring 6 --scheduler simultaneous"
+    summary = run_command("{arguments} --trials 20 --seed 1")
+    expect summary.exit_code == 1 and summary.stdout.lines()[0].ends_with("20 runs from seed 1")
+    seed = summary.stdout.lines()[4].cut_text("first with --seed ").1 else panic("some run cycles")
+    expect run_command("{arguments} --seed {seed}").stdout.contains("Never recovers")
+    expect run_command("coloring --ring 6 --trials 20").exit_code == 0
+  })
+}

@@ -91,7 +91,7 @@ fn by_unrest(program: Program, now: Snapshot) -> List<Node> {
   scored.sorted().map(((_, node)) => node)
 }
 
-// About a second's search. Ranking a state's moves reads each neighborhood once for each member.
+// Keeps a search under a second. Ranking a state's moves reads each neighborhood once per member.
 pub fn default_limit(network: Network) -> Size {
   var work = 0
   for node in 0..network.size() { work += (network.neighbors(node).size + 1).pow(2) }

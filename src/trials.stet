@@ -1,0 +1,69 @@
+// Repeats a run with one seed after another, and sums up the results.
+import unicode
+import ./history { recovery, relapses }
+import ./program { Program }
+import ./run { Run, Settings, run }
+
+// A run may have several of these.
+table Trouble  | label: Str {
+  relapse      | "relapsed"
+  cycle        | "went round an unhealthy cycle"
+  deadlock     | "got stuck"
+  out_of_steps | "reached the step limit"
+}
+
+fn Trouble.is_in(self, result: Run) -> Bool {
+  match self {
+    :relapse => not relapses(result.history.health).is_empty()
+    :cycle => result.sighting is not none
+    :deadlock => result.ending is :at_rest and not result.history.now.is_healthy
+    :out_of_steps => result.ending is :out_of_steps
+  }
+}
+
+data Recovery { moves: Int, seed: u32 }
+
+data Cases { count: Int, first_seed: u32 }
+
+pub type Summary { recoveries: List<Recovery> = [], troubles: Map<Trouble, Cases> = Map() }
+
+pub fn run_trials(program: Program, settings: Settings, first_seed: u32, count: u32) -> Summary {
+  var summary = Summary {}
+  for trial in 0..count {
+    seed = first_seed +% u32(trial)  // After the last seed comes 0.
+    result = run(program, settings, seed)
+    if recovery(result.history.health) is some(step) {
+      summary.recoveries.push(Recovery { moves: result.history.moves[step], seed })
+    }
+
+    for trouble in Trouble.all.filter(trouble => trouble.is_in(result)) {
+      edit cases = summary.troubles.get_or_insert(trouble, Cases { count: 0, first_seed: seed })
+      cases.count += 1
+    }
+  }
+
+  summary
+}
+
+pub fn Summary.is_good(self) -> Bool { @troubles.is_empty() }
+
+pub fn Summary.show(self) -> Text {
+  var rows: List<List<Text>> = [[@recoveries.size.with_commas(), "recovered", @spread()]]
+  for trouble in Trouble.all {
+    if @troubles.get(trouble) is some(cases) {
+      rows.push([cases.count.with_commas(), trouble.label, "first with --seed {cases.first_seed}"])
+    } else {
+      rows.push(["0", trouble.label])
+    }
+  }
+
+  unicode.format_table(rows, [:right])
+}
+
+fn Summary.spread(self) -> Text {
+  slowest = @recoveries.max_by(recovery => recovery.moves) else return ""
+  moves = @recoveries.map(recovery => recovery.moves).sorted()
+  median = moves[(moves.size - 1) / 2]
+  range = "{moves[0].with_commas()} to {slowest.moves.with_noun("move", "moves")}"
+  "in {range}, median {median.with_commas()}, slowest with --seed {slowest.seed}"
+}
