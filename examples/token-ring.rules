@@ -1,5 +1,6 @@
 # Dijkstra's K-state token ring (1974). Run it with --ring.
-# It always recovers if K >= N. To see it fail, try --ring 5 --set K=3.
+# It always recovers if K >= N. To see it fail, try
+#   --ring 5 --set K=3 --scheduler unhelpful --seed 4
 
 const K = N + 1
 

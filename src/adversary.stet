@@ -83,6 +83,8 @@ fn path_to_relapse(explored: Explored, links: Graph) -> List<Int>? {
 // handled after its successors, apart from any that close a cycle, which are thereby left out.
 fn slowest_moves(explored: Explored, links: Graph) -> List<Int?> {
   var lengths = List<Int?>.filled(explored.visits.size, none), onward = copy lengths
+
+  // allow(slow-guard): it only checks the one starting node.
   for at in links.postorder([0]) {
     var longest: Int? = if explored.visits[at].is_healthy { none } else { 0 }
     for next in explored.visits[at].successors {

@@ -79,7 +79,7 @@ test "bad input is refused with 2" with scenarios {
       ("token --ring 3 --set L=1", "settle: --set: there's no constant 'L'"),
       ("token --ring 3 --set K=many", "settle: --set K needs a whole number"),
       ("token --ring 3 --start x=1", "settle: --start: x has 1 value, for a ring of 3 nodes"),
-      ("token --ring 3 --set K=0", "token:6:8: 0..-1 has no values\n  var x: 0..K-1\n         ^"),
+      ("token --ring 3 --set K=0", "token:7:8: 0..-1 has no values\n  var x: 0..K-1\n         ^"),
       (
         "up --ring 2 --start x=0,1",
         "up:2:23: x must be in 0..1, but this is 2\n  rule up: true -> x := x + 1\n"
@@ -192,5 +192,27 @@ test "trials name a seed that shows the trouble" with scenarios {
     seed = summary.stdout.lines()[4].cut_text("first with --seed ").1 else panic("some run cycles")
     expect run_command("{arguments} --seed {seed}").stdout.contains("Never recovers")
     expect run_command("coloring --ring 6 --trials 20").exit_code == 0
+  })
+}
+
+const examples = embed "../examples/"
+
+test "the examples behave as their comments say" with scenarios {
+  with_tool(() => {
+    for (name, bytes) in examples { write_file(name, bytes) }
+
+    for scheduler in ["single", "simultaneous", "unhelpful"] {
+      trials = "--scheduler {scheduler} --trials 3 --search 50 --watch 20 --seed 1"
+      expect run_command("token-ring.rules --ring 6 {trials}").exit_code == 0
+      for name in ["matching", "spanning-tree", "independent-set"] {
+        expect run_command("{name}.rules --graph petersen.graph {trials}").exit_code == 0
+      }
+    }
+
+    expect run_command("token-ring.rules --ring 5 --set K=3 --scheduler unhelpful --seed 4").stdout
+      .contains("Unhealthy cycle of 15 moves")
+    start = "'below=4,1,1,1 total=4,4,4,4'"
+    expect run_command("census.rules --tree 4 --scheduler unhelpful --start {start}").stdout
+      .contains("1 relapse, at step 2.")
   })
 }
