@@ -1,0 +1,189 @@
+// Compares whole runs with a slow, plain model, on made-up algorithms. Each is for a ring of three
+// nodes that hold a digit from 0 to 2, and is a table from what a node sees to its next digit.
+import random
+import ./history { recovery, relapses }
+import ./moves { Turn }
+import ./network { ring }
+import ./program { Program }
+import ./run { Run, Scheduler, Settings }
+import ./state { State }
+
+// Three digits are written as one number below 27, the first digit highest.
+type Algorithm { next: List<Int?>, healthy: List<Bool> }
+
+fn digits(code: Int) -> List<Int> { [code / 9, code / 3 % 3, code % 3] }
+
+fn code_of(xs: [Int]) -> Int { xs[0] * 9 + xs[1] * 3 + xs[2] }
+
+// Sparse and dense tables both come up, so some algorithms recover and others fail in each way.
+fn make_up(seed: u32) -> Algorithm {
+  var rng = random.new(seed), algorithm = Algorithm { next: [], healthy: [] }
+  busy = rng.between(1, 9)
+  lenient = rng.between(1, 9)
+  only_falls = rng.chance(0.6)  // That rules out cycles, which would hide most other results.
+  for code in 0..27 {
+    choices = if only_falls { digits(code)[1] } else { 3 }
+    fires = choices > 0 and (only_falls or rng.below(10) < busy)
+    algorithm.next.push(if fires { rng.below(choices) } else { none })
+  }
+
+  forgives_rest = rng.chance(0.7)
+  for code in 0..27 {
+    is_at_rest = algorithm.movers(code).is_empty()
+    algorithm.healthy.push((forgives_rest and is_at_rest) or rng.below(10) < lenient)
+  }
+
+  algorithm
+}
+
+fn Algorithm.program(self) -> Program {
+  var source = "var x: 0..2  def sees = left.x * 9 + x * 3 + right.x\n"
+  for code, next in @next {
+    if next is some(digit) { source.add("rule r{code}: sees == {code} -> x := {digit}\n") }
+  }
+
+  source.add("healthy: false")
+  for code, is_healthy in @healthy {
+    if is_healthy { source.add(" or root.right.sees == {code}") }
+  }
+
+  program.parse(source, ring(3))
+}
+
+fn Algorithm.next_digit(self, code: Int, node: Int) -> Int? {
+  x = digits(code)
+  @next[code_of([x[(node + 2) % 3], x[node], x[(node + 1) % 3]])]
+}
+
+fn Algorithm.movers(self, code: Int) -> List<Int> {
+  [0, 1, 2].filter(node => @next_digit(code, node) is not none)
+}
+
+fn Algorithm.after(self, code: Int, nodes: [Int]) -> Int {
+  var x = digits(code)
+  for node in nodes {
+    x[node] = @next_digit(code, node) else panic("node {node} can't move")
+  }
+
+  code_of(x)
+}
+
+// The states along the turns, and how many moves led to each.
+fn Algorithm.walk(self, start: State, turns: [Turn]) -> (List<Int>, List<Int>) {
+  var code = code_of(start.columns[0]), total = 0
+  var codes: List<Int> = [code], moves: List<Int> = [0]
+  for turn in turns {
+    nodes: List<Int> = if turn is :one(node) { [node] } else { @movers(code) }
+    expect not nodes.is_empty()
+    code = @after(code, nodes)
+    total += nodes.size
+    codes.push(code)
+    moves.push(total)
+  }
+
+  (codes, moves)
+}
+
+fn Algorithm.run(self, start: Int, scheduler: Scheduler, seed: u32) -> Run {
+  settings = Settings {
+    scheduler,
+    start: State { columns: [digits(start)] },
+    max_steps: 99,
+    watch: 30,
+  }
+
+  run.run(@program(), settings, seed)
+}
+
+test "a run is the one that the model makes" (seed: u32, scheduler: Scheduler) {
+  algorithm = make_up(seed)
+  result = algorithm.run(seed % 27, scheduler, seed)
+  history = result.history
+  (codes, moves) = algorithm.walk(history.start, history.turns)
+  last = codes[codes.size - 1]
+  expect history.moves == moves and history.health == codes.map(code => algorithm.healthy[code])
+  expect history.now.state.columns == [digits(last)]
+  expect history.turns.all(turn => (turn is :everyone) == (scheduler is :simultaneous))
+  expect (result.ending is :at_rest) == algorithm.movers(last).is_empty()
+
+  // A cycle is reported exactly when an unhealthy state comes up twice.
+  unhealthy = codes.filter(code => not algorithm.healthy[code])
+  expect (result.sighting is not none) == (Set.of(unhealthy).size < unhealthy.size)
+  if result.sighting is some(found) {
+    (lap, _) = algorithm.walk(found.cycle.lap.start, found.cycle.lap.turns)
+    expect lap.size > 1 and lap.first() == lap.last() and not algorithm.healthy[lap[0]]
+    expect lap == codes[found.step..found.step + lap.size]
+  }
+}
+
+// What the worst order of single moves can do from a start.
+type Worst = never_recovers | relapses | recovers(moves: Int)
+
+// Follows every order at once. Any state or move that can be reached is reached within 27 moves.
+fn Algorithm.worst(self, start: Int) -> Worst {
+  var states = Set.of([start]), slowest = 0, can_relapse = false
+  for step in 0..=27 {
+    var next = Set<Int>()
+    for code in states {
+      movers = @movers(code)
+      if not @healthy[code] {
+        if movers.is_empty() or @can_return(code) { return :never_recovers }
+        slowest = step + 1
+      }
+
+      for node in movers {
+        to = @after(code, [node])
+        next.add(to)
+        if @healthy[code] and not @healthy[to] { can_relapse = true }
+      }
+    }
+
+    states = next
+  }
+
+  if can_relapse { :relapses } else { :recovers(slowest) }
+}
+
+fn Algorithm.can_return(self, start: Int) -> Bool {
+  var reached = Set<Int>(), waiting: List<Int> = [start]
+  while waiting.pop() is some(code) {
+    for to in @movers(code).map(node => @after(code, [node])) {
+      if not reached.has(to) { waiting.push(to) }
+      reached.add(to)
+    }
+  }
+
+  reached.has(start)
+}
+
+fn check_adversary(seed: u32) -> Worst {
+  algorithm = make_up(seed)
+  result = algorithm.run(seed % 27, :unhelpful, seed)
+  history = result.history
+  worst = algorithm.worst(seed % 27)
+  match worst {
+    :never_recovers => expect not history.now.is_healthy and result.ending is :cycling | :at_rest
+    :relapses => expect not relapses(history.health).is_empty()
+    :recovers(moves) => expect result.is_good() and recovery(history.health) == moves
+  }
+
+  // There's nothing to search if no node can move at the start.
+  if algorithm.movers(seed % 27).is_empty() {
+    expect result.coverage is none
+  } else {
+    expect (result.coverage is some(:slowest(_))) == (worst is :recovers(_))
+  }
+
+  worst
+}
+
+test "the unhelpful scheduler does the worst that any order of single moves can" (seed: u32) {
+  _ = check_adversary(seed)
+}
+
+test "the made-up algorithms cover each kind of result" {
+  results = List.filled_by(200, seed => check_adversary(u32(seed)))
+  expect results.count(worst => worst is :never_recovers) >= 10
+  expect results.count(worst => worst is :relapses) >= 10
+  expect results.count(worst => worst is :recovers(moves) and moves >= 2) >= 5
+}
