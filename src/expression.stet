@@ -27,7 +27,7 @@ pub type Expression =
   | choose(condition: Expression, yes: Expression, no: Expression)
   | own(Fact)
   | variable(Size)
-  | definition(Size)
+  | definition(index: Size, height: Int)
   | of(node: Expression, attribute: Expression, at: Size)  // The attribute, at that node.
   | item(depth: Size)  // The current item of a fold. The innermost fold has depth 0.
   | fold(Box<Fold>)
@@ -69,14 +69,33 @@ pub fn Formula.value<V: Values>(
   node: Node,
 ) -> Int {
   var evaluator = Evaluator { definitions, network, values }
-  evaluator.value(@expression, node) catch TooDeep(_) { fail too_deep(@at) }
+  evaluator.value(@expression, node)
 }
 
-pub fn too_deep(at: Size) -> Mistake { Mistake { at, message: "this is nested too deeply" } }
+// The reader refuses anything higher, so that evaluation can't overflow the stack.
+pub const max_height = 2000
+
+// How deeply the expression is nested, including the definitions that it uses.
+pub fn Expression.height(self) -> Int {
+  max_depth max_height
+
+  1 + match self {
+    :number(_) | :own(_) | :variable(_) | :item(_) => 0
+    :definition(_, height) => height
+    :binary(_, a, b, _) | :of(a, b, _) => max(a.height(), b.height())
+    :choose(a, b, c) => max(a.height(), max(b.height(), c.height()))
+    :fold(fold) => {
+      items = match fold.items {
+        :range(low, high) => max(low.height(), high.height())
+        :neighbors(node) | :children(node) => node.height()
+      }
+
+      max(items, max(fold.filter.height(), fold.body.height()))
+    }
+  }
+}
 
 fn Evaluator.value(edit self, expression: Expression, here: Node) -> Int {
-  max_depth 2000
-
   match expression {
     :number(value) => value
     :binary(operator, left, right, at) =>
@@ -86,7 +105,7 @@ fn Evaluator.value(edit self, expression: Expression, here: Node) -> Int {
     }
     :own(fact) => fact.value(@network, here)
     :variable(index) => @values.get(index, here)
-    :definition(index) => @value(@definitions[index], here)
+    :definition(index, _) => @value(@definitions[index], here)
     :of(node, attribute, at) => @value(attribute, as_node(@value(node, here), at))
     :item(depth) => @items[@items.size - 1 - depth]
     :fold(fold) => @fold(fold, here)

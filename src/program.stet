@@ -120,7 +120,7 @@ fn Program.read_definition(edit self, edit reader: Reader) {
   name = reader.tokens.name()
   reader.tokens.skip("=")
   typed = reader.any_formula(:definition)
-  expression = Expression.definition(@definitions.size)
+  expression = Expression.definition(@definitions.size, reader.height)
   reader.declare(name, Meaning { expression, type: typed.type, needs: reader.needs })
   @definitions.push(typed.expression)
 }

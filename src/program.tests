@@ -125,3 +125,12 @@ test "a rule can't read past its neighbors" {
     "a rule may read only its node and that node's neighbors, but '{word}' reaches further here",
   )
 }
+
+test "definitions count towards the limit on nesting, and the deepest allowed can be evaluated" {
+  var source = "var x: 0..9  def d0 = x"
+  for level in 1..1000 { source.add(" def d{level} = sum(k in 0..0: d{level - 1})") }
+
+  program = parse("{source} rule r: true -> x := d999 healthy: true", ring(4))
+  expect program.value(program.rules[0].assignments[0].value, State { columns: [[7]] }, 0) == 7
+  expect_mistake("{source} def deeper = ^-d999", "this is nested too deeply")
+}

@@ -1,5 +1,5 @@
 // Reads expressions, and checks their names and types as it goes.
-import ./expression { Expression, Fact, Fold, Formula, Gather, Items, Operator, too_deep }
+import ./expression { Expression, Fact, Fold, Formula, Gather, Items, Operator, max_height }
 import ./network { Network }
 import ./state { no_node }
 import ./tokens { Mistake, Token, Tokens }
@@ -26,7 +26,10 @@ pub type Reader {
   names: Map<Text, Meaning>,
   items: List<(Text, Type)> = [],  // The names that enclosing folds give their items.
   place: Place = :definition,
-  pub readonly needs: Needs = Needs {},  // Those of the formula that was read last.
+
+  // These describe the formula that was read last.
+  pub readonly needs: Needs = Needs {},
+  pub readonly height: Int = 0,
 }
 
 pub fn Reader.new(source: Str, network: Network) -> Reader {
@@ -107,8 +110,11 @@ pub fn Reader.formula(edit self, place: Place, type: Type) -> Formula {
 pub fn Reader.any_formula(edit self, place: Place) -> Typed {
   @place = place
   @needs = Needs {}
-  at = @tokens.peek().at
-  @operation(0) catch TooDeep(_) { fail too_deep(at) }
+  too_deep = @tokens.peek().mistake("this is nested too deeply")
+  typed = @operation(0) catch TooDeep(_) { fail too_deep }
+  @height = typed.expression.height() catch TooDeep(_) { fail too_deep }
+  if @height > max_height { fail too_deep }
+  typed
 }
 
 fn Reader.expression(edit self, type: Type) -> Expression { @operation(0).of_type(type) }
