@@ -1,7 +1,7 @@
 // Finds unhealthy cycles. A fingerprint suggests one, and only a replay can confirm it.
 import splitmix
 import ./history { History, replay }
-import ./moves { Turn }
+import ./moves { Turn, is_healthy }
 import ./network { Node }
 import ./program { Program }
 import ./state { State }
@@ -10,6 +10,14 @@ import ./state { State }
 pub type Cycle { pub readonly lap: History }
 
 pub fn confirm(program: Program, start: State, turns: [Turn]) -> Cycle? {
+  claim if succeeds and result is some(cycle) {
+    not turns.is_empty()
+      and cycle.lap.start == start
+      and cycle.lap.turns == turns
+      and replay(program, start, turns).now.state == start
+      and not is_healthy(program, start)
+  }
+
   lap = replay(program, start, turns) catch history.CannotMove(_) { return none }
   if turns.is_empty() or lap.now.is_healthy or lap.now.state != start { return none }
   Cycle { lap }

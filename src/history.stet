@@ -20,6 +20,15 @@ pub fn History.new(program: Program, start: State) -> History {
 pub fn History.step(self) -> Size { @turns.size }
 
 pub fn History.advance(edit self, program: Program, turn: Turn) {
+  // The record gains the turn, the number of nodes that moved, and the health of the new state.
+  claim if succeeds {
+    @now == Snapshot(program, (old @now).after(turn))
+      and @start == old @start
+      and @turns == old @turns + [turn]
+      and @health == old @health + [@now.is_healthy]
+      and @moves == old @moves + [(old @moves)[@turns.size - 1] + (old @now).movers(turn).size]
+  }
+
   next = Snapshot(program, @now.after(turn))
   @moves.push(@moves[@turns.size] + @now.movers(turn).size)
   @turns.push(turn)
@@ -31,6 +40,8 @@ pub data CannotMove { step: Size }
 
 // Fails if a turn would move no node.
 pub fn replay(program: Program, start: State, turns: [Turn]) -> History {
+  claim if succeeds { result.start == start and result.turns == turns }
+
   var history = History(program, start)
   for step, turn in turns {
     if history.now.movers(turn).is_empty() { fail CannotMove { step } }
@@ -53,6 +64,13 @@ pub fn History.each_step<E>(self, program: Program, visit: fn(Size, Snapshot) fa
 
 // The step from which the network was healthy to the end, or none if it ended unhealthy.
 pub fn recovery(health: [Bool]) -> Size? {
+  claim (result is not none) == (health.last() == true)
+  claim if result is some(step) {
+    step < health.size
+      and (step == 0 or not health[step - 1])
+      and every later in step..health.size { health[later] }
+  }
+
   last_unhealthy = health.find_last_where(is_healthy => not is_healthy)
   step = if last_unhealthy is some(before) { before + 1 } else { 0 }
   if step < health.size { step } else { none }
@@ -60,6 +78,8 @@ pub fn recovery(health: [Bool]) -> Size? {
 
 // The unhealthy steps that come right after a healthy one.
 pub fn relapses(health: [Bool]) -> List<Size> {
+  claim result == range_list(1, health.size).filter(step => health[step - 1] and not health[step])
+
   var steps = List<Size>()
   for step in 1..health.size {
     if health[step - 1] and not health[step] { steps.push(step) }

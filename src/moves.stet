@@ -25,14 +25,67 @@ pub fn is_healthy(program: Program, state: State) -> Bool {
 
 // Returns none if no rule's condition holds at the node.
 pub fn next_move(program: Program, state: State, node: Node) -> Move? {
+  claim if succeeds {
+    result == decide(program, Neighborhood(program.network, state, node))
+  }
+
+  claim succeeds == (decide(program, Neighborhood(program.network, state, node)) succeeds)
+
   decide(program, Neighborhood(program.network, state, node)) catch mistake {
     fail Fault { mistake, node, state }
   }
 }
 
+// A node reads only itself and its neighbors: the rest of the state makes no difference to its
+// move.
+pub proof fn only_neighbors_matter(program: Program, a: State, b: State, node: Node) {
+  require node < program.network.size(), a.columns.size == b.columns.size
+  require every variable in 0..a.columns.size {
+    agree(a.columns[variable], b.columns[variable], node)
+      and every neighbor in program.network.neighbors(node) {
+        agree(a.columns[variable], b.columns[variable], neighbor)
+      }
+  }
+
+  claim if next_move(program, a, node) returns move and next_move(program, b, node) returns other {
+    move == other
+  }
+
+  if Neighborhood(program.network, a, node) returns seen
+      and Neighborhood(program.network, b, node) returns other {
+    same_view_same_move(program, seen, other)
+  }
+}
+
+proof fn same_view_same_move(program: Program, seen: Neighborhood, other: Neighborhood) {
+  require identical(seen, other)
+
+  claim if decide(program, seen) returns move { decide(program, other) == move }
+}
+
+spec fn agree(a: [Int], b: [Int], node: Node) -> Bool {
+  node < a.size and node < b.size and a[node] == b[node]
+}
+
+fn holds(program: Program, rule: Rule, seen: Neighborhood) -> Bool {
+  program.value(rule.condition, seen, seen.node) == 1
+}
+
 fn decide(program: Program, seen: Neighborhood) -> Move? {
+  // A node fires the first rule whose condition holds, and stays only if none does.
+  claim if succeeds and result is some(move) {
+    move.rule < program.rules.size
+      and holds(program, program.rules[move.rule], seen)
+      and move.values == assign(program, program.rules[move.rule], seen)
+      and every earlier in 0..move.rule { not holds(program, program.rules[earlier], seen) }
+  }
+
+  claim if succeeds and result is none {
+    every rule in program.rules { not holds(program, rule, seen) }
+  }
+
   for index, rule in program.rules {
-    if program.value(rule.condition, seen, seen.node) == 1 {
+    if holds(program, rule, seen) {
       return Move { rule: index, values: assign(program, rule, seen) }
     }
   }
@@ -42,6 +95,17 @@ fn decide(program: Program, seen: Neighborhood) -> Move? {
 
 // Each assignment reads the old values, whatever the ones before it set.
 fn assign(program: Program, rule: Rule, seen: Neighborhood) -> List<Int> {
+  // A variable that the rule sets gets a value that its declaration allows, and the rest are kept.
+  claim if succeeds {
+    result.size == seen.own.size and every at in 0..result.size {
+      if rule.assignments.any(assignment => assignment.variable == at) {
+        program.variables[at].domain.allows(result[at], program.network.neighbors(seen.node))
+      } else {
+        result[at] == seen.own[at]
+      }
+    }
+  }
+
   var values = copy seen.own
   for assignment in rule.assignments {
     value = program.value(assignment.value, seen, seen.node)
@@ -65,6 +129,15 @@ pub type Snapshot {
 }
 
 pub fn Snapshot.new(program: Program, take state: State) -> Snapshot {
+  claim if succeeds {
+    result.state == old state
+      and result.is_healthy == is_healthy(program, old state)
+      and result.moves.size == program.network.size()
+      and every node in 0..result.moves.size {
+        result.moves[node] == next_move(program, old state, node)
+      }
+  }
+
   var moves = List<Move?>()
   for node in 0..program.network.size() { moves.push(next_move(program, state, node)) }
 
@@ -77,6 +150,9 @@ pub fn Snapshot.is_at_rest(self) -> Bool { @moves.all(move => move is none) }
 
 // The nodes that would move in this turn.
 pub fn Snapshot.movers(self, turn: Turn) -> List<Node> {
+  claim result == range_list(0, @moves.size)
+    .filter(node => @moves[node] is not none and turn.includes(Node(node)))
+
   var movers = List<Node>()
   for node, move in @moves {
     if move is not none and turn.includes(node) { movers.push(node) }
@@ -89,10 +165,30 @@ pub fn Turn.includes(self, node: Node) -> Bool { self is :everyone or self == :o
 
 // Returns the state after the turn. Every move was worked out before any is applied.
 pub fn Snapshot.after(self, turn: Turn) -> State {
+  claim @leads_to(result, turn, @moves.size)
+
   var state = copy @state
   for node, found in @moves {
+    invariant @leads_to(state, turn, node)
+
     if found is some(move) and turn.includes(node) { state.set_node(node, move.values) }
   }
 
   state
+}
+
+// Whether, in `next`, each mover below `end` holds the values of the move that it worked out from
+// this state, and every other node is unchanged.
+spec fn Snapshot.leads_to(self, next: State, turn: Turn, end: Int) -> Bool {
+  next.columns.size == @state.columns.size and every variable, column in @state.columns {
+    next.columns[variable].size == column.size and every node, before in column {
+      if node < end
+          and (turn is :everyone or (turn is :one(picked) and picked == node))
+          and @moves.get(node) is some(some(move)) {
+        move.values.get(variable) == next.columns[variable][node]
+      } else {
+        next.columns[variable][node] == before
+      }
+    }
+  }
 }

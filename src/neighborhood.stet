@@ -10,6 +10,16 @@ pub type Neighborhood {
 }
 
 pub fn Neighborhood.new(network: Network, state: State, node: Node) -> Neighborhood {
+  claim result.node == node and identical(result.network, network)
+  claim result.own.size == state.columns.size and result.around.size == state.columns.size
+  claim every variable, column in state.columns {
+    result.own[variable] == column[node]
+      and result.around[variable].size == network.neighbors(node).size
+      and every at, neighbor in network.neighbors(node) {
+        result.around[variable][at] == column[neighbor]
+      }
+  }
+
   own = state.columns.map(column => column[node])
   around = state.columns.map(column => network.neighbors(node).map(neighbor => column[neighbor]))
   Neighborhood { network, node, own, around }

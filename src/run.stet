@@ -36,6 +36,13 @@ pub data Run { history: History, ending: Ending, sighting: Sighting?, coverage: 
 
 // Whether the network righted itself, with no sign of trouble on the way.
 pub fn Run.is_good(self) -> Bool {
+  // Once a good run is healthy, it stays so.
+  claim if result {
+    @history.now.is_healthy and every step in 1..@history.health.size {
+      if @history.health[step - 1] { @history.health[step] }
+    }
+  }
+
   @history.now.is_healthy and relapses(@history.health).is_empty() and @sighting is none
 }
 

@@ -94,6 +94,11 @@ pub fn scramble(variables: [Variable], network: Network, edit rng: random.Rng) -
 }
 
 pub fn State.set_node(edit self, node: Node, values: [Int]) {
+  claim @columns.size == old @columns.size, values.size >= @columns.size
+  claim every variable, column in old @columns {
+    node < column.size and @columns[variable] == column.with_item_at(node, values[variable])
+  }
+
   for variable in 0..@columns.size { @columns[variable][node] = values[variable] }
 }
 
