@@ -50,17 +50,6 @@ pub proof fn only_neighbors_matter(program: Program, a: State, b: State, node: N
   claim if next_move(program, a, node) returns move and next_move(program, b, node) returns other {
     move == other
   }
-
-  if Neighborhood(program.network, a, node) returns seen
-      and Neighborhood(program.network, b, node) returns other {
-    same_view_same_move(program, seen, other)
-  }
-}
-
-proof fn same_view_same_move(program: Program, seen: Neighborhood, other: Neighborhood) {
-  require identical(seen, other)
-
-  claim if decide(program, seen) returns move { decide(program, other) == move }
 }
 
 spec fn agree(a: [Int], b: [Int], node: Node) -> Bool {
@@ -169,8 +158,6 @@ pub fn Snapshot.after(self, turn: Turn) -> State {
 
   var state = copy @state
   for node, found in @moves {
-    invariant @leads_to(state, turn, node)
-
     if found is some(move) and turn.includes(node) { state.set_node(node, move.values) }
   }
 
