@@ -1,0 +1,33 @@
+#!/bin/sh
+# Runs the built program, $PROGRAM, on large networks and long cycles.
+set -e
+
+cat > coloring.rules <<'RULES'
+var color: 0..3
+def clash = any(n in neighbors: n.color == color)
+rule recolor: clash -> color := first(c in 0..degree: all(n in neighbors: n.color != c))
+healthy: all(n in nodes: not n.clash)
+RULES
+
+# Expects the program to report an unhealthy cycle, which replays.
+expect_cycle() {
+  scheduler=$1
+  shift
+  code=0
+  "$PROGRAM" "$@" --scheduler "$scheduler" --seed 1 > report || code=$?
+  [ "$code" = 1 ]
+  grep -q '^Never recovers' report
+  "$PROGRAM" "$@" --replay - < report | grep -q 'ends in exactly the state that it began in'
+}
+
+expect_cycle simultaneous coloring.rules --ring 100000
+expect_cycle simultaneous coloring.rules --tree 100000
+
+# This cycle is far longer than one search.
+echo 'var x: 0..49999  rule tick: id == 0 -> x := (x + 1) % 50000  healthy: false' > clock.rules
+expect_cycle unhelpful clock.rules --ring 3 --search 1000
+grep -q 'Unhealthy cycle of 50,000 moves' report
+
+awk 'BEGIN { for (i = 1; i < 2000; i++) print i, i - 1 }' > line.graph
+"$PROGRAM" coloring.rules --graph line.graph --scheduler unhelpful --seed 1 > report
+grep -q '^Recovered after' report
