@@ -56,7 +56,8 @@ type Refusal { message: Text }
 fn refuse(message: Str) -> Refusal { Refusal { message: "settle: {message}" } }
 
 fn read(file: cli.File) -> Text {
-  io.read_text(file.path()) catch e { fail refuse("{e}") }
+  text = io.read_text(file.path()) catch e { fail refuse("{e}") }
+  text.trim_prefix("\u{feff}")  // Some editors begin a file with this byte-order mark.
 }
 
 fn load_network(options: Options) -> Network {

@@ -216,3 +216,11 @@ test "the examples behave as their comments say" with scenarios {
       .contains("1 relapse, at step 2.")
   })
 }
+
+test "a byte-order mark is ignored" with scenarios {
+  with_tool(() => {
+    write_file("marked", "\u{feff}{coloring_text()}")
+    write_file("pair", "\u{feff}0 1\r\n")
+    expect run_command("marked --graph pair").exit_code == 0
+  })
+}
