@@ -13,3 +13,18 @@
 5. The moves until recovery and the relapses in a report are those of the run, and a network that ends unhealthy is never called recovered.
 6. A variable never holds a value outside its declaration. A rule that would break this is reported, not wrapped or clamped.
 7. The same seed gives the same run.
+
+## Other rules
+- A run ends when no node can move, when it has stayed healthy for `--watch` steps, or when it's unhealthy at or after `--steps` steps (100,000).
+- An unhealthy cycle ends a simultaneous or unhelpful run. A single run goes on, since chance may leave the cycle, but still reports it and exits with 1. Only a run's first cycle is reported.
+- A seed gives every scheduler the same start. With no `--seed`, one is picked and printed. Trials use one seed after another.
+- Scrambling gives each variable any value that its declaration allows, all equally likely. Ids and links are never corrupted.
+- A rule that leaves every value as it was still counts as a move.
+- A mistake in a rule's assignments stops the run as soon as that rule could fire, even if its node isn't picked, or if only the unhelpful scheduler's search reached that state.
+- The unhelpful scheduler searches fewer states on larger or denser networks, unless `--search` gives a number. If that cuts a search short, it follows the worst moves that it found and searches again. When it knows of no more harm, it picks at random.
+- The watch doesn't end while the unhelpful scheduler knows a way to a relapse.
+- `--replay` needs the same rules, network and constants as the report. It ignores the scheduler, the seed and the limits on steps, and refuses a turn in which no node can move.
+- A supplied graph's links go both ways, and it may be in several pieces. If it's a tree, it has `parent` and `children`, with node 0 as the root. Only `--ring` has `left` and `right`.
+- A rule may list a neighbor's neighbors and compare them with other nodes, but can't read anything from them.
+- A brief timeline shows the first and last 15 steps up to just after recovery, and those at the first relapse and at a cycle's ends. It's left out if the nodes would take more than 100 columns.
+- Numbers have 64 bits. An expression is refused if it has about 500 levels of parentheses, or 2,000 levels in all with the definitions that it uses.

@@ -1,3 +1,122 @@
 # settle
 
-Scrambles a network, runs your local rules on it, and reports whether it rights itself.
+A workbench for self-stabilizing algorithms. You write local rules and say what a healthy network
+looks like. `settle` scrambles a ring, a tree or your own graph, runs the rules under a scheduler,
+and reports the moves until recovery, any relapses and any unhealthy cycle.
+
+Build it with `stet build -o tmp/settle`, and put that on your PATH.
+
+## A first run
+This is Dijkstra's token ring, from examples/token-ring.rules:
+
+    const K = N + 1
+    var x: 0..K-1
+    def token = if id == 0 then x == left.x else x != left.x
+    rule bump: id == 0 and token -> x := (x + 1) % K
+    rule copy: id != 0 and token -> x := left.x
+    healthy: count(n in nodes: n.token) == 1
+
+Watch it recover:
+
+    $ settle examples/token-ring.rules --ring 6 --seed 3
+    On a ring of 6 nodes, K=7, single scheduler, seed 3
+
+    Each node shows its x. A node in [ ] moves, and one in ( ) could but waits.
+    node   0   1   2   3   4   5
+       0   4   4  (1) [3] (2)  2   unhealthy  copy
+       1   4   4  (1)  1  [2]  2   unhealthy  copy
+       2   4   4  (1)  1   1  [2]  unhealthy  copy
+       3   4   4  [1]  1   1   1   healthy    copy
+       4   4   4   4  [1]  1   1   healthy    copy
+       5   4   4   4   4  [1]  1   healthy    copy
+       6   4   4   4   4   4  [1]  healthy    copy
+     ...
+
+    Recovered after 3 moves, and stayed healthy for the 1,000 steps watched.
+    No relapses.
+
+Give it too few states, look for a start that never recovers, and replay the cycle:
+
+    settle examples/token-ring.rules --ring 5 --set K=3 --scheduler unhelpful --trials 100 --seed 1
+    settle examples/token-ring.rules --ring 5 --set K=3 --scheduler unhelpful --seed 4 > tmp/report
+    settle examples/token-ring.rules --ring 5 --set K=3 --replay tmp/report
+
+examples/ also has coloring, matching, a spanning tree, an independent set and a census that relapses:
+
+    settle examples/coloring.rules --ring 6 --scheduler simultaneous --seed 3
+    settle examples/matching.rules --graph examples/petersen.graph
+
+## Networks and schedulers
+| Option | Network |
+|-|-|
+| `--ring N` | Nodes 0 to N-1 in a circle. Node 0's `left` is node N-1. |
+| `--tree N` | A balanced binary tree under node 0. `--branches K` gives each node K children, so 1 makes a line. |
+| `--graph FILE` | Each line has a node's number, and then any of its neighbors. Number nodes from 0, with no gaps. |
+
+| `--scheduler` | At each step |
+|-|-|
+| `single` (default) | One node moves, chosen at random from those that can. |
+| `simultaneous` | Every node that can move does, and all of them read the old state. |
+| `unhelpful` | One node moves, chosen by searching ahead for a deadlock or an unhealthy cycle, or failing that a relapse, or else the slowest recovery. |
+
+A *move* is one node firing one rule. A *relapse* is a step from a healthy state to an unhealthy one.
+A run has *recovered* at the point after which it stays healthy. It's then watched for 1,000 more steps
+(`--watch`), which is evidence and not proof that it always will. But when the unhelpful scheduler's search
+covers every reachable state, the report says so, and then no order of single moves from that start does worse.
+
+`--start 'x=2,0,1'` replaces the scramble. `--replay` reads a `state:` line and a `turns:` line, from a report
+or from a file of your own, where each turn is a node's number or `all`. `--help` lists the other options.
+
+The exit code is 0 if the network recovered with no relapse or unhealthy cycle, and 1 if it didn't.
+It's 2 for a mistake in the options, the files or the rules, and 3 if the output couldn't be written.
+
+## The language
+Declare each name before it's used. Line breaks don't matter, and `#` starts a comment.
+
+| Declaration | Meaning |
+|-|-|
+| `const K = N + 1` | A number, which `--set K=3` can replace. |
+| `var x: 0..K-1` | A variable that every node has. Ranges include both ends. |
+| `var awake: bool`, `var role: {leader, follower}` | A truth value, or one of some names. |
+| `var partner: neighbor` | One of the node's neighbors, or `none`. |
+| `def token = x != left.x` | A name for an expression. `n.token` is its value at node `n`. |
+| `rule name: CONDITION -> x := 0, awake := true` | A node fires the first rule whose condition holds. All its assignments read the old values. |
+| `healthy: CONDITION` | A description of the whole network, which may read any node. |
+
+| Expression | Meaning |
+|-|-|
+| `x`, `id`, `degree`, `N` | The node's own variable, number and count of neighbors, and the count of all nodes. |
+| `n.x`, `n.id`, `n.degree` | The same, at node `n`. |
+| `self`, `root`, `none` | This node, node 0 and no node. Compare nodes with `==` and `!=`. |
+| `left`, `right`, `parent` | Neighbors in a ring or a tree. The root's `parent` is `none`. |
+| `+ - * / %`, `abs(a)`, `min(a, b)`, `max(a, b)` | Whole numbers. `/` rounds down, so `-1 % 5` is 4. |
+| `== != < <= > >=`, `not`, `and`, `or`, `if C then A else B` | Logic, which works out only the side that it needs. |
+| `all(n in SET: C)`, `any(...)`, `count(...)` | Tests a condition on each item. |
+| `first(n in SET: C)` | The lowest item that passes. For nodes, it's `none` if there isn't one. |
+| `sum(n in SET: A)`, `min(...)`, `max(...)` | Combines a number from each item. |
+
+A SET is `neighbors`, `children`, `n.neighbors`, `n.children`, `nodes` or a range such as `0..degree`,
+and may be followed by `where CONDITION`.
+
+A rule that could read past its node's neighbors, as `left.left.x`, `root.x` and `nodes` do, is refused
+before anything runs, even if it does so through a `def`. A value outside a variable's declaration, a division by
+zero, an overflow, a read from `none`, and a `min`, `max` or `first` number with nothing to choose from
+stop the run, and show the line and the state.
+
+## What's proved, checked and tested
+**Proved,** for runs that don't stop with a mistake in the rules:
+- A node's move is the same in any two states that agree on that node and its neighbors.
+- A node's move comes from the first rule whose condition holds, and it has none only if no condition holds.
+  Variables that the rule doesn't set keep their values.
+- After a step, each node that moved has the values that it worked out from the old state, and every other node is unchanged.
+- Given which steps were healthy, the recovery is the start of the last healthy stretch, there's none if the
+  run ended unhealthy, and the relapses are exactly the steps from healthy to unhealthy.
+
+**Checked every time, as it runs:**
+- Each cycle is replayed before it's reported, and has to return to exactly the unhealthy state that it began in.
+- Each value that a rule assigns has to fit the variable's declaration.
+
+**Only tested:** reading the rules and refusing far reads, the values of expressions and assignments, the networks, scrambling and seeds,
+the schedulers' choices, that no cycle in a run goes unnoticed, the unhelpful scheduler's "no order does worse",
+and all that's printed or read back by `--replay`. Whole runs, and the worst case that the search finds, are compared
+with a plain model on made-up algorithms.
