@@ -50,6 +50,12 @@ pub proof fn only_neighbors_matter(program: Program, a: State, b: State, node: N
   claim if next_move(program, a, node) returns move and next_move(program, b, node) returns other {
     move == other
   }
+
+  // Nor does it decide whether the node meets a mistake in the rules, or which one.
+  claim not (next_move(program, a, node) succeeds and next_move(program, b, node) fails)
+  claim if next_move(program, a, node) fails fault and next_move(program, b, node) fails other {
+    fault.mistake == other.mistake
+  }
 }
 
 spec fn agree(a: [Int], b: [Int], node: Node) -> Bool {
@@ -93,6 +99,22 @@ fn assign(program: Program, rule: Rule, seen: Neighborhood) -> List<Int> {
         result[at] == seen.own[at]
       }
     }
+  }
+
+  // That value is its expression's, in the neighborhood as it was before the move.
+  claim if succeeds {
+    every assignment in rule.assignments {
+      result.get(assignment.variable) == program.value(assignment.value, seen, seen.node)
+    }
+  }
+
+  // It's refused only if an expression has no value, or one that the declaration doesn't allow.
+  claim if every assignment in rule.assignments {
+    program.value(assignment.value, seen, seen.node) returns value
+      and program.variables.get(assignment.variable) is some(variable)
+      and variable.domain.allows(value, program.network.neighbors(seen.node))
+  } {
+    succeeds
   }
 
   var values = copy seen.own

@@ -34,3 +34,17 @@ pub Neighborhood is Values {
     @around[variable][at]
   }
 }
+
+// Whatever a rule reads from a neighborhood is what the state held when that was made.
+pub proof fn shows_the_state(
+  network: Network,
+  state: State,
+  node: Node,
+  variable: Size,
+  other: Node,
+) {
+  claim if Neighborhood(network, state, node) returns seen
+      and seen.get(variable, other) returns value {
+    value == state.columns[variable][other]
+  }
+}

@@ -7,7 +7,15 @@ import ./tokens { Mistake, Token }
 
 pub data Assignment { variable: Size, value: Formula }
 
-pub data Rule { name: Text, condition: Formula, assignments: List<Assignment> }
+pub type Rule {
+  pub readonly name: Text,
+  pub readonly condition: Formula,
+  pub readonly assignments: List<Assignment>,
+}
+  // No variable is set twice, so no assignment can overwrite another.
+  claim every later, assignment in @assignments {
+    every earlier in 0..later { @assignments[earlier].variable != assignment.variable }
+  }
 
 pub type Program {
   pub readonly network: Network,
