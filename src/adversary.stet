@@ -23,6 +23,8 @@ pub fn Adversary.new(limit: Size) -> Adversary { Adversary { limit } }
 // Returns none if it knows of no way to reach another unhealthy state. A move that it returns has
 // to be made before the next call.
 pub fn Adversary.next_move(edit self, program: Program, now: Snapshot) -> Node? {
+  proved require now.is_of(program)
+
   may_do_more = @coverage is none or (@coverage is not :slowest(_) and not now.is_healthy)
   if @planned.is_empty() and may_do_more {
     explored = explore(program, now.state, @limit)

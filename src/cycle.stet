@@ -10,8 +10,10 @@ import ./state { State }
 pub type Cycle { pub readonly lap: History }
 
 pub fn confirm(program: Program, start: State, turns: [Turn]) -> Cycle? {
+  proved require program.allows(start)
   claim if succeeds and result is some(cycle) {
     not turns.is_empty()
+      and cycle.lap.is_of(program)
       and cycle.lap.start == start
       and cycle.lap.turns == turns
       and replay(program, start, turns).now.state == start
@@ -25,6 +27,8 @@ pub fn confirm(program: Program, start: State, turns: [Turn]) -> Cycle? {
 
 // The nodes that could move at every step of the cycle, and never do.
 pub fn Cycle.starved(self, program: Program) -> List<Node> {
+  proved require @lap.is_of(program)
+
   var waiting = @lap.now.movers(:everyone)
   @lap.each_step(program, (step, now) => {
     if @lap.turns.get(step) is some(turn) {
@@ -43,6 +47,8 @@ pub fn Lookout.new() -> Lookout { Lookout {} }
 
 // Call this at each step. It returns the cycle that has just closed, if there's one.
 pub fn Lookout.notice(edit self, program: Program, history: History) -> Cycle? {
+  proved require history.is_of(program)
+
   if history.now.is_healthy { return none }
 
   key = fingerprint(history.now.state)

@@ -11,8 +11,16 @@ pub type History {
   pub readonly health: List<Bool>,      // Whether each step is healthy.
   pub readonly moves: List<Int> = [0],  // How many moves led up to each step.
 }
+  claim @now.program.allows(@start)
+
+pub spec fn History.is_of(self, program: Program) -> Bool { @now.is_of(program) }
 
 pub fn History.new(program: Program, start: State) -> History {
+  proved require program.allows(start)
+  claim if succeeds {
+    result.is_of(program) and result.start == start and result.turns.is_empty()
+  }
+
   now = Snapshot(program, start)
   History { start, health: [now.is_healthy], now }
 }
@@ -20,6 +28,9 @@ pub fn History.new(program: Program, start: State) -> History {
 pub fn History.step(self) -> Size { @turns.size }
 
 pub fn History.advance(edit self, program: Program, turn: Turn) {
+  proved require @is_of(program)
+  claim @is_of(program)
+
   // The record gains the turn, the number of nodes that moved, and the health of the new state.
   claim if succeeds {
     @now == Snapshot(program, (old @now).after(turn))
@@ -40,7 +51,10 @@ pub data CannotMove { step: Size }
 
 // Fails if a turn would move no node.
 pub fn replay(program: Program, start: State, turns: [Turn]) -> History {
-  claim if succeeds { result.start == start and result.turns == turns }
+  proved require program.allows(start)
+  claim if succeeds {
+    result.is_of(program) and result.start == start and result.turns == turns
+  }
 
   var history = History(program, start)
   for step, turn in turns {
@@ -53,6 +67,8 @@ pub fn replay(program: Program, start: State, turns: [Turn]) -> History {
 
 // Goes through the run again, from the start to the last step.
 pub fn History.each_step<E>(self, program: Program, visit: fn(Size, Snapshot) fails E) {
+  proved require @is_of(program)
+
   var now = Snapshot(program, @start)
   for step, turn in @turns {
     visit(step, now)

@@ -8,6 +8,12 @@ import ./tokens { Mistake }
 // The rule that a node would fire, and the value that each of its variables would then have.
 pub data Move { rule: Size, values: List<Int> }
 
+spec fn Move.fits(self, program: Program, node: Node) -> Bool {
+  @values.size == program.variables.size and every at, value in @values {
+    program.variables[at].domain.allows(value, program.network.neighbors(node))
+  }
+}
+
 // Who moves in one step. `everyone` is every node that can.
 pub type Turn = one(Node) | everyone
 
@@ -30,6 +36,12 @@ pub fn next_move(program: Program, state: State, node: Node) -> Move? {
   }
 
   claim succeeds == (decide(program, Neighborhood(program.network, state, node)) succeeds)
+  claim if program.allows(state)
+      and node < program.network.size()
+      and succeeds
+      and result is some(move) {
+    move.fits(program, node)
+  }
 
   decide(program, Neighborhood(program.network, state, node)) catch mistake {
     fail Fault { mistake, node, state }
@@ -137,22 +149,29 @@ pub type Snapshot {
   pub readonly state: State,
   pub readonly is_healthy: Bool,
   pub readonly moves: List<Move?>,  // One for each node.
+  pub readonly program: ProofOnly<Program>,
 }
+  // Every variable is inside its declaration, and no move would take one out.
+  claim @program.allows(@state), @moves.size == @program.network.size()
+  claim every node, found in @moves {
+    if found is some(move) { move.fits(@program, Node(node)) }
+  }
+  // The health and every move were worked out from this one state.
+  claim is_healthy(@program, @state) returns found and found == @is_healthy
+  claim every node, move in @moves {
+    next_move(@program, @state, Node(node)) returns found and found == move
+  }
+
+pub spec fn Snapshot.is_of(self, program: Program) -> Bool { identical(@program, program) }
 
 pub fn Snapshot.new(program: Program, take state: State) -> Snapshot {
-  claim if succeeds {
-    result.state == old state
-      and result.is_healthy == is_healthy(program, old state)
-      and result.moves.size == program.network.size()
-      and every node in 0..result.moves.size {
-        result.moves[node] == next_move(program, old state, node)
-      }
-  }
+  proved require program.allows(state)
+  claim if succeeds { result.is_of(program) and result.state == old state }
 
   var moves = List<Move?>()
   for node in 0..program.network.size() { moves.push(next_move(program, state, node)) }
 
-  Snapshot { is_healthy: is_healthy(program, state), state, moves }
+  Snapshot { is_healthy: is_healthy(program, state), state, moves, program: proof_only(program) }
 }
 
 pub fn Snapshot.can_move(self, node: Node) -> Bool { @moves[node] is not none }
@@ -176,7 +195,7 @@ pub fn Turn.includes(self, node: Node) -> Bool { self is :everyone or self == :o
 
 // Returns the state after the turn. Every move was worked out before any is applied.
 pub fn Snapshot.after(self, turn: Turn) -> State {
-  claim @leads_to(result, turn, @moves.size)
+  claim @leads_to(result, turn, @moves.size), @program.allows(result)
 
   var state = copy @state
   for node, found in @moves {

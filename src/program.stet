@@ -30,6 +30,8 @@ pub fn Program.value<V: Values>(self, formula: Formula, values: V, node: Node) -
   formula.value(@definitions, @network, values, node)
 }
 
+pub spec fn Program.allows(self, state: State) -> Bool { state.fits(@variables, @network) }
+
 // `overrides` has values for constants, which replace those in the file.
 pub fn parse(source: Str, network: Network, overrides: Map<Text, Int> = Map()) -> Program {
   var reader = Reader(source, network), healthy: Formula? = none

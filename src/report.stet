@@ -14,6 +14,8 @@ pub fn subject(program: Program) -> Text {
 }
 
 pub fn findings(program: Program, run: Run) -> Text {
+  proved require run.history.is_of(program)
+
   var text = "{outcome(run)}\n{relapse_summary(run.history)}\n"
   if not run.history.now.is_healthy and run.ending is not :cycling {
     text.add("Last state: {run.history.now.state.show(program.variables)}\n")
@@ -40,6 +42,8 @@ fn search_summary(coverage: Coverage, run: Run) -> Text {
 }
 
 fn cycle_summary(program: Program, sighting: Sighting) -> Text {
+  proved require sighting.cycle.lap.is_of(program)
+
   lap = sighting.cycle.lap
   length = moves_until(lap, lap.step())
   end = sighting.end()

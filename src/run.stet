@@ -19,6 +19,10 @@ pub data Settings {
   search: Size? = none,  // How many states the unhelpful scheduler may look at in one search.
 }
 
+pub spec fn Settings.suit(self, program: Program) -> Bool {
+  if @start is some(start) { program.allows(start) }
+}
+
 pub type Ending =
   | at_rest  // No node can move.
   | watched  // It stayed healthy for as long as it was watched.
@@ -32,7 +36,13 @@ pub data Sighting { cycle: Cycle, step: Size }
 // The step at which the cycle closed.
 pub fn Sighting.end(self) -> Int { @step + @cycle.lap.step() }
 
-pub data Run { history: History, ending: Ending, sighting: Sighting?, coverage: Coverage? }
+pub type Run {
+  pub readonly history: History,
+  pub readonly ending: Ending,
+  pub readonly sighting: Sighting?,
+  pub readonly coverage: Coverage?,
+}
+  claim if @sighting is some(sighting) { sighting.cycle.lap.is_of(@history.now.program) }
 
 // Whether the network righted itself, with no sign of trouble on the way.
 pub fn Run.is_good(self) -> Bool {
@@ -48,19 +58,26 @@ pub fn Run.is_good(self) -> Bool {
 
 // A run that hasn't ended yet.
 type Progress { history: History, lookout: Lookout, sighting: Sighting? = none }
+  claim if @sighting is some(sighting) { sighting.cycle.lap.is_of(@history.now.program) }
 
 fn Progress.new(program: Program, start: State) -> Progress {
+  proved require program.allows(start)
+
   var progress = Progress { history: History(program, start), lookout: Lookout() }
   progress.look_for_cycle(program)
   progress
 }
 
 fn Progress.advance(edit self, program: Program, turn: Turn) {
+  proved require @history.is_of(program)
+
   @history.advance(program, turn)
   @look_for_cycle(program)
 }
 
 fn Progress.look_for_cycle(edit self, program: Program) {
+  proved require @history.is_of(program)
+
   if @sighting is none and @lookout.notice(program, @history) is some(cycle) {
     @sighting = Sighting { step: @history.step() - cycle.lap.step(), cycle }
   }
@@ -71,6 +88,9 @@ fn Progress.end(take self, ending: Ending, coverage: Coverage? = none) -> Run {
 }
 
 pub fn run(program: Program, settings: Settings, seed: u32) -> Run {
+  proved require settings.suit(program)
+  claim if succeeds { result.history.is_of(program) }
+
   // The start has a stream of its own, so that a seed gives every scheduler the same start.
   var scrambling = random.stream(seed, 0), scheduling = random.stream(seed, 1)
   start = settings.start else scramble(program.variables, program.network, edit scrambling)
@@ -101,6 +121,9 @@ pub fn run(program: Program, settings: Settings, seed: u32) -> Run {
 }
 
 pub fn follow(program: Program, script: Script) -> Run {
+  proved require program.allows(script.start)
+  claim if succeeds { result.history.is_of(program) }
+
   var progress = Progress(program, script.start)
   for step, turn in script.turns {
     if progress.history.now.movers(turn).is_empty() { fail CannotMove { step } }

@@ -19,6 +19,8 @@ pub fn Script.show(self, program: Program) -> Text {
 
 // Other lines are ignored, so that a whole report can be read.
 pub fn parse(text: Str, program: Program) -> Script {
+  claim if succeeds { program.allows(result.start) }
+
   start = state.parse(
     field(text, "state:"),
     program.variables,

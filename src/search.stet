@@ -22,14 +22,21 @@ type Frame { number: Size, state: State, untried: List<Node> }
 // Stops at `limit` states. It goes depth first through unhealthy states and leaves healthy ones for
 // later, so that even a search that's cut short has followed one bad run a long way.
 pub fn explore(program: Program, start: State, limit: Size) -> Explored {
+  proved require program.allows(start)
+
   var visits: List<Visit> = [Visit { is_healthy: is_healthy(program, start) }]
   var numbers = Map<State, Size>(), later = Deque<State>(), stack = List<Frame>()
   numbers[start] = 0
   later.push_back(start)
 
   while later.pop_front() is some(first) {
+    invariant every state in later { program.allows(state) }, stack.is_empty()
+
     stack.push(open(program, first, numbers[first], edit visits))
     while edit stack.last() is some(frame) {
+      invariant every state in later { program.allows(state) }
+      invariant every each in stack { program.allows(each.state) }
+
       node = frame.untried.pop() else {
         _ = stack.pop()
         continue
@@ -57,12 +64,17 @@ pub fn explore(program: Program, start: State, limit: Size) -> Explored {
 }
 
 fn open(program: Program, take state: State, number: Size, edit visits: List<Visit>) -> Frame {
+  proved require program.allows(state)
+
   now = Snapshot(program, state)
   visits[number].is_at_rest = now.is_at_rest()
   Frame { number, untried: by_unrest(program, now), state: now.state }
 }
 
 fn moved(program: Program, state: State, node: Node) -> State {
+  proved require program.allows(state)
+  claim if succeeds { program.allows(result) }
+
   move = next_move(program, state, node) else panic("only nodes that can move are tried")
   var next = copy state
   next.set_node(node, move.values)

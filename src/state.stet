@@ -35,6 +35,17 @@ pub fn Domain.allows(self, value: Int, neighbors: [Node]) -> Bool {
   }
 }
 
+// Whether each node has a value for each variable, and one that its declaration allows.
+pub spec fn State.fits(self, variables: [Variable], network: Network) -> Bool {
+  @columns.size == variables.size
+    and every at, column in @columns { variables[at].domain.allows_column(column, network) }
+}
+
+spec fn Domain.allows_column(self, column: [Int], network: Network) -> Bool {
+  column.size == network.size()
+    and every node, value in column { @allows(value, network.neighbors(Node(node))) }
+}
+
 pub fn Domain.describe(self) -> Text {
   match self {
     :numbers(low, high) => "in {low}..{high}"
@@ -67,6 +78,8 @@ fn Domain.read(self, word: Str) -> Int? {
 }
 
 fn Domain.pick(self, neighbors: [Node], edit rng: random.Rng) -> Int {
+  claim @allows(result, neighbors)
+
   match self {
     :numbers(low, high) => rng.between(low, high)
     :truth => rng.below(2)
@@ -80,6 +93,8 @@ fn Domain.pick(self, neighbors: [Node], edit rng: random.Rng) -> Int {
 
 // Gives each variable of each node any value that it may hold, all equally likely.
 pub fn scramble(variables: [Variable], network: Network, edit rng: random.Rng) -> State {
+  claim result.fits(variables, network)
+
   var columns = List<List<Int>>()
   for variable in variables {
     var column = List<Int>()
@@ -113,6 +128,8 @@ pub fn State.show(self, variables: [Variable]) -> Text {
 }
 
 pub fn parse(text: Str, variables: [Variable], network: Network) -> State {
+  claim if succeeds { result.fits(variables, network) }
+
   var given = Map<Text, Text>()
   for word in text.words() {
     (name, some(values)) = word.cut('=')
@@ -135,6 +152,8 @@ pub fn parse(text: Str, variables: [Variable], network: Network) -> State {
 }
 
 fn parse_column(text: Str, variable: Variable, network: Network) -> List<Int> {
+  claim if succeeds { variable.domain.allows_column(result, network) }
+
   words = text.split(',').list()
   if words.size != network.size() {
     count = words.size.with_noun("value", "values")

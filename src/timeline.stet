@@ -17,6 +17,8 @@ const brief_columns = 100
 const settled_rows = 3
 
 pub fn write(program: Program, run: Run, detail: Detail, print: fn([u8]) fails io.Error) {
+  proved require run.history.is_of(program)
+
   if detail is :off { return }
 
   layout = Layout(program, run.history)

@@ -28,6 +28,8 @@ data Cases { count: Int, first_seed: u32 }
 pub type Summary { recoveries: List<Recovery> = [], troubles: Map<Trouble, Cases> = Map() }
 
 pub fn run_trials(program: Program, settings: Settings, first_seed: u32, count: u32) -> Summary {
+  proved require settings.suit(program)
+
   var summary = Summary {}
   for trial in 0..count {
     seed = first_seed +% u32(trial)  // After the last seed comes 0.
