@@ -24,6 +24,7 @@ pub fn Adversary.new(limit: Size) -> Adversary { Adversary { limit } }
 // to be made before the next call.
 pub fn Adversary.next_move(edit self, program: Program, now: Snapshot) -> Node? {
   proved require now.is_of(program)
+  claim if succeeds and result is some(node) { now.count_movers(:one(node)) > 0 }
 
   may_do_more = @coverage is none or (@coverage is not :slowest(_) and not now.is_healthy)
   if @planned.is_empty() and may_do_more {
@@ -33,7 +34,9 @@ pub fn Adversary.next_move(edit self, program: Program, now: Snapshot) -> Node? 
     if @coverage is none { @coverage = coverage }
   }
 
-  @planned.pop()
+  node = try @planned.pop()
+  if not now.can_move(node) { panic("a plan has only moves that can be made") }
+  node
 }
 
 // A path is a list of the states that it passes, from state 0.

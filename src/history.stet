@@ -8,10 +8,22 @@ pub type History {
   pub readonly start: State,
   pub readonly now: Snapshot,
   pub readonly turns: List<Turn> = [],
-  pub readonly health: List<Bool>,      // Whether each step is healthy.
-  pub readonly moves: List<Int> = [0],  // How many moves led up to each step.
+  pub readonly health: List<Bool>,                // Whether each step is healthy.
+  pub readonly moves: List<Int> = [0],            // How many moves led up to each step.
+  pub readonly trail: ProofOnly<List<Snapshot>>,  // Every step, for proofs to speak of.
 }
-  claim @now.program.allows(@start)
+  claim @trail.size == @turns.size + 1, @health.size == @trail.size, @moves.size == @trail.size
+  claim @trail[0].state == @start, identical(@trail[@turns.size], @now)
+  claim every step, then in @trail {
+    then.is_of(@now.program) and @health[step] == then.is_healthy
+  }
+  // Each turn moved some node and led to the next step, and each node that moved is counted once.
+  claim @moves[0] == 0
+  claim every step, turn in @turns {
+    @trail[step].count_movers(turn) > 0
+      and @trail[step].leads_to(@trail[step + 1].state, turn)
+      and @moves[step + 1] == @moves[step] + @trail[step].count_movers(turn)
+  }
 
 pub spec fn History.is_of(self, program: Program) -> Bool { @now.is_of(program) }
 
@@ -22,28 +34,25 @@ pub fn History.new(program: Program, start: State) -> History {
   }
 
   now = Snapshot(program, start)
-  History { start, health: [now.is_healthy], now }
+  History { start, health: [now.is_healthy], trail: proof_only([now]), now }
 }
 
 pub fn History.step(self) -> Size { @turns.size }
 
 pub fn History.advance(edit self, program: Program, turn: Turn) {
-  proved require @is_of(program)
-  claim @is_of(program)
-
-  // The record gains the turn, the number of nodes that moved, and the health of the new state.
+  proved require @is_of(program), @now.count_movers(turn) > 0
+  claim @is_of(program), @start == old @start
   claim if succeeds {
-    @now == Snapshot(program, (old @now).after(turn))
-      and @start == old @start
-      and @turns == old @turns + [turn]
-      and @health == old @health + [@now.is_healthy]
-      and @moves == old @moves + [(old @moves)[@turns.size - 1] + (old @now).movers(turn).size]
+    @turns == old @turns + [turn] and @trail == old @trail + [@now]
   }
+
+  claim if fails { identical(self, old self) }
 
   next = Snapshot(program, @now.after(turn))
   @moves.push(@moves[@turns.size] + @now.movers(turn).size)
   @turns.push(turn)
   @health.push(next.is_healthy)
+  @trail = proof_only(@trail + [next])
   @now = next
 }
 

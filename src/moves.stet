@@ -182,6 +182,7 @@ pub fn Snapshot.is_at_rest(self) -> Bool { @moves.all(move => move is none) }
 pub fn Snapshot.movers(self, turn: Turn) -> List<Node> {
   claim result == range_list(0, @moves.size)
     .filter(node => @moves[node] is not none and turn.includes(Node(node)))
+  claim result.size == @count_movers(turn)
 
   var movers = List<Node>()
   for node, move in @moves {
@@ -195,7 +196,7 @@ pub fn Turn.includes(self, node: Node) -> Bool { self is :everyone or self == :o
 
 // Returns the state after the turn. Every move was worked out before any is applied.
 pub fn Snapshot.after(self, turn: Turn) -> State {
-  claim @leads_to(result, turn, @moves.size), @program.allows(result)
+  claim @leads_to(result, turn), @program.allows(result)
 
   var state = copy @state
   for node, found in @moves {
@@ -205,18 +206,24 @@ pub fn Snapshot.after(self, turn: Turn) -> State {
   state
 }
 
-// Whether, in `next`, each mover below `end` holds the values of the move that it worked out from
-// this state, and every other node is unchanged.
-spec fn Snapshot.leads_to(self, next: State, turn: Turn, end: Int) -> Bool {
+// Whether, in `next`, each mover holds the values of the move that it worked out from this state,
+// and every other node is unchanged.
+pub spec fn Snapshot.leads_to(self, next: State, turn: Turn) -> Bool {
   next.columns.size == @state.columns.size and every variable, column in @state.columns {
     next.columns[variable].size == column.size and every node, before in column {
-      if node < end
-          and (turn is :everyone or (turn is :one(picked) and picked == node))
-          and @moves.get(node) is some(some(move)) {
+      if @move_made(node, turn) is some(move) {
         move.values.get(variable) == next.columns[variable][node]
       } else {
         next.columns[variable][node] == before
       }
     }
   }
+}
+
+spec fn Snapshot.move_made(self, node: Int, turn: Turn) -> Move? {
+  if turn is :one(picked) and picked != node { none } else { @moves.get(node) else none }
+}
+
+pub spec fn Snapshot.count_movers(self, turn: Turn) -> Int {
+  range_list(0, @moves.size).count(node => @move_made(node, turn) is not none)
 }

@@ -69,7 +69,7 @@ fn Progress.new(program: Program, start: State) -> Progress {
 }
 
 fn Progress.advance(edit self, program: Program, turn: Turn) {
-  proved require @history.is_of(program)
+  proved require @history.is_of(program), @history.now.count_movers(turn) > 0
 
   @history.advance(program, turn)
   @look_for_cycle(program)
@@ -145,5 +145,7 @@ fn Progress.ending(self, healthy_states: Int, settings: Settings) -> Ending? {
 }
 
 fn any_one(now: Snapshot, edit rng: random.Rng) -> Turn {
+  claim result is :one(_) and now.count_movers(result) > 0
+
   :one(rng.choice(now.movers(:everyone)) else panic("a run ends when no node can move"))
 }
