@@ -1,13 +1,14 @@
 // Finds unhealthy cycles. A fingerprint suggests one, and only a replay can confirm it.
 import splitmix
-import ./history { History, replay }
-import ./moves { Turn, is_healthy }
+import ./history { History, replay, same_turns_agree }
+import ./moves { Snapshot, Turn, is_healthy }
 import ./network { Node }
 import ./program { Program }
 import ./state { State }
 
 // Turns that lead from an unhealthy state back to it. Only `confirm` makes one.
 pub type Cycle { pub readonly lap: History }
+  claim not @lap.turns.is_empty(), @lap.now.state == @lap.start, not @lap.now.is_healthy
 
 pub fn confirm(program: Program, start: State, turns: [Turn]) -> Cycle? {
   proved require program.allows(start)
@@ -39,22 +40,58 @@ pub fn Cycle.starved(self, program: Program) -> List<Node> {
   waiting
 }
 
-// The step at which each unhealthy state was last seen, by its fingerprint. That's far smaller than
-// the states of a large network.
-pub type Lookout { seen: Map<u64, Size> = Map() }
+// A cycle, and the step of the run at which it began.
+pub data Sighting { cycle: Cycle, step: Size }
+
+// The step at which the cycle closed.
+pub fn Sighting.end(self) -> Int { @step + @cycle.lap.step() }
+
+// Whether the cycle is that stretch of the run, with its turns, states, health and moves.
+pub spec fn Sighting.is_in(self, history: History) -> Bool {
+  @cycle.lap.starts_like(history, @step) and @cycle.lap.agrees_with(history, @step)
+}
+
+// The unhealthy steps so far, by the fingerprints of their states. Those are far smaller than the
+// states of a large network, but different states can share one.
+pub type Lookout { seen: Map<u64, List<Size>> = Map() }
 
 pub fn Lookout.new() -> Lookout { Lookout {} }
 
-// Call this at each step. It returns the cycle that has just closed, if there's one.
-pub fn Lookout.notice(edit self, program: Program, history: History) -> Cycle? {
-  proved require history.is_of(program)
+// Whether it has noted each unhealthy one of these steps.
+pub spec fn Lookout.has_seen(self, steps: [Snapshot]) -> Bool {
+  every step, then in steps {
+    then.is_healthy
+      or (@seen.get(fingerprint(then.state)) is some(alike)
+        and any noted in alike { noted == step })
+  }
+}
 
+// Call this at each step. It returns the cycle that has just closed, if there's one.
+pub fn Lookout.notice(edit self, program: Program, history: History) -> Sighting? {
+  proved require history.is_of(program), @has_seen(history.trail[..history.step()])
+  claim if succeeds and result is some(sighting) {
+    sighting.is_in(history) and sighting.end() == history.step()
+  }
+
+  claim if succeeds and result is none {
+    @has_seen(history.trail) and not history.repeats_at(history.step())
+  }
+
+  state = history.now.state
   if history.now.is_healthy { return none }
 
-  key = fingerprint(history.now.state)
-  earlier = @seen.get(key)
-  @seen[key] = history.step()
-  confirm(program, history.now.state, history.turns[try earlier..])
+  edit alike = @seen.get_or_insert(fingerprint(state), [])
+  for step in alike {
+    if history.state_at(program, step) == state {
+      cycle = confirm(program, state, history.turns[step..])
+        else panic("the same turns lead to the same state")
+      proof same_turns_agree(cycle.lap, history, step)
+      return Sighting { cycle, step }
+    }
+  }
+
+  alike.push(history.step())
+  none
 }
 
 fn fingerprint(state: State) -> u64 {

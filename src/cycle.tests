@@ -25,15 +25,18 @@ test "a cycle is noticed as soon as it closes, without the steps that led into i
     history.advance(rules, :everyone)
   }
 
-  cycle = lookout.notice(rules, history) else panic("step 5 repeats step 2")
-  expect cycle.lap.start == state_of([2, 2]) and cycle.lap.step() == 3
+  Sighting { cycle, step } = lookout.notice(rules, history) else panic("step 5 repeats step 2")
+  expect step == 2 and cycle.lap.start == state_of([2, 2]) and cycle.lap.step() == 3
 }
 
 test "two states with one fingerprint don't make a cycle" {
   rules = parse("var x: 0..9  rule r: x < 9 -> x := x + 1  healthy: false", ring(2))
   var history = History(rules, state_of([0, 0]))
   history.advance(rules, :one(0))
-  var lookout = Lookout { seen: Map.of_pairs([(fingerprint(history.now.state), 0)]) }
+  var lookout = Lookout {
+    seen: Map.of_pairs([(fingerprint(history.now.state), List.filled(1, Size(0)))]),
+  }
+
   expect lookout.notice(rules, history) is none
 }
 
@@ -43,4 +46,25 @@ test "a node is starved if it can always move and never does" {
     parse("var x: 0..1  rule r: id != 1 or left.x == 0 -> x := 1 - x  healthy: false", ring(3))
   cycle = confirm(rules, state_of([0, 0, 0]), [:one(0), :one(0)]) else panic("it closes")
   expect cycle.starved(rules) == [2]
+}
+
+test "a cycle doesn't start at another state that has its fingerprint" {
+  // Step 1 has the fingerprint of step 0. From there, the run stays put or goes back.
+  (rule, length) = each(("a := 1", 1), ("a := 0, b := 0", 2))
+  twin = Int.wrap(fingerprint(state_of([0])) -% fingerprint(state_of([1])))
+  source = """
+    var a: 0..1  var b: min({twin}, 0)..max({twin}, 0)
+    rule go: a == 0 -> a := 1, b := {twin}
+    rule next: true -> {rule}
+    healthy: false
+    """
+  rules = parse(source, network.tree(1, 1))
+  var history = History(rules, State { columns: [[0], [0]] }), lookout = Lookout()
+  for _ in 0..2 {
+    expect fingerprint(history.now.state) == fingerprint(history.start)
+    expect lookout.notice(rules, history) is none
+    history.advance(rules, :one(0))
+  }
+
+  expect lookout.notice(rules, history)?.cycle.lap.step() == length
 }

@@ -1,21 +1,31 @@
 // The record of a run. Step 0 is the start, and each turn leads to the next step.
-import ./moves { Snapshot, Turn }
+import ./moves { Snapshot, Turn, moved, one_outcome }
 import ./program { Program }
 import ./state { State }
 
-// Only the first and last states are kept. Replaying the turns gives the others.
+data Waypoint { step: Size, state: State }
+
+// With these, the waypoints reach back over about the last quarter of a run.
+const max_waypoints = 3
+const waypoint_spacing = 8  // The gap between two is the run's length divided by this.
+
+// Only a few states are kept. Replaying the turns gives the others.
 pub type History {
   pub readonly start: State,
   pub readonly now: Snapshot,
   pub readonly turns: List<Turn> = [],
-  pub readonly health: List<Bool>,                // Whether each step is healthy.
-  pub readonly moves: List<Int> = [0],            // How many moves led up to each step.
+  pub readonly health: List<Bool>,  // Whether each step is healthy.
+  pub readonly moves: List<Int> = [0],  // How many moves led up to each step.
+  waypoints: List<Waypoint> = [],  // Recent states, to save replaying from the start.
   pub readonly trail: ProofOnly<List<Snapshot>>,  // Every step, for proofs to speak of.
 }
   claim @trail.size == @turns.size + 1, @health.size == @trail.size, @moves.size == @trail.size
   claim @trail[0].state == @start, identical(@trail[@turns.size], @now)
   claim every step, then in @trail {
     then.is_of(@now.program) and @health[step] == then.is_healthy
+  }
+  claim every kept in @waypoints {
+    kept.step < @trail.size and kept.state == @trail[kept.step].state
   }
   // Each turn moved some node and led to the next step, and each node that moved is counted once.
   claim @moves[0] == 0
@@ -54,6 +64,12 @@ pub fn History.advance(edit self, program: Program, turn: Turn) {
   @health.push(next.is_healthy)
   @trail = proof_only(@trail + [next])
   @now = next
+
+  step = @turns.size
+  if step - (@waypoints.last()?.step else 0) >= step / waypoint_spacing {
+    if @waypoints.size == max_waypoints { _ = @waypoints.remove(0) }
+    @waypoints.push(Waypoint { step, state: @now.state })
+  }
 }
 
 pub data CannotMove { step: Size }
@@ -72,6 +88,80 @@ pub fn replay(program: Program, start: State, turns: [Turn]) -> History {
   }
 
   history
+}
+
+// Works out the state at an earlier step again.
+pub fn History.state_at(self, program: Program, step: Size) -> State {
+  proved require @is_of(program)
+  claim if succeeds { step < @trail.size and result == @trail[step].state }
+
+  nearest = @waypoints.last_where(kept => kept.step <= step)
+  var state = nearest?.state else @start
+  for done in (nearest?.step else 0)..step {
+    invariant done < @trail.size and state == @trail[done].state
+
+    turn = @turns[done]
+    state = moved(program, state, turn)
+    prove @trail[done].leads_to(state, turn) by { unfold moved }
+    proof one_outcome(@trail[done], @trail[done], turn, state, @trail[done + 1].state)
+  }
+
+  state
+}
+
+// Whether this step has the state of an earlier, unhealthy one.
+pub spec fn History.repeats_at(self, step: Int) -> Bool {
+  0 <= step < @trail.size and any earlier in 0..step {
+    not @trail[earlier].is_healthy and @trail[earlier].state == @trail[step].state
+  }
+}
+
+// Whether this starts from the state that `whole` had at step `from`, and takes its next turns.
+pub spec fn History.starts_like(self, whole: History, from: Size) -> Bool {
+  @is_of(whole.now.program)
+    and from + @turns.size <= whole.turns.size
+    and @start == whole.trail[from].state
+    and @turns == whole.turns[from..from + @turns.size]
+}
+
+// Whether this has the states, the health and the moves of `whole`, from its step `from`.
+pub spec fn History.agrees_with(self, whole: History, from: Size) -> Bool {
+  from + @turns.size <= whole.turns.size and every step, then in @trail {
+    then.state == whole.trail[from + step].state
+      and @health[step] == whole.health[from + step]
+      and @moves[step] == whole.moves[from + step] - whole.moves[from]
+  }
+}
+
+// A replay of any stretch of a run goes just as that stretch did.
+pub proof fn same_turns_agree(part: History, whole: History, from: Size) {
+  require part.starts_like(whole, from)
+  claim part.agrees_with(whole, from)
+
+  prove every step in 0..part.trail.size {
+    part.trail[step].state == whole.trail[from + step].state
+      and part.moves[step] == whole.moves[from + step] - whole.moves[from]
+  } by {
+    agree_at(part, whole, from, step)
+  }
+}
+
+proof fn agree_at(part: History, whole: History, from: Size, step: Int) {
+  require part.starts_like(whole, from), 0 <= step <= part.turns.size
+  decreases step
+  claim part.trail[step].state == whole.trail[from + step].state
+  claim part.moves[step] == whole.moves[from + step] - whole.moves[from]
+
+  if step > 0 {
+    agree_at(part, whole, from, step - 1)
+    one_outcome(
+      part.trail[step - 1],
+      whole.trail[from + step - 1],
+      part.turns[step - 1],
+      part.trail[step].state,
+      whole.trail[from + step].state,
+    )
+  }
 }
 
 // Goes through the run again, from the start to the last step.

@@ -27,3 +27,16 @@ test "a replay refuses a turn in which no node can move" {
   expect replay(ring, state_of([0, 0, 0]), [:one(0), :one(1)]).now.state == state_of([1, 1, 0])
   expect replay(ring, state_of([0, 0, 0]), [:one(0), :one(2)]) fails CannotMove { step: 1 }
 }
+
+test "any earlier state can be worked out again" {
+  ring = token_ring(5, 7)
+  var history = History(ring, state_of([0, 3, 1, 4, 2])), states: List<State> = [history.start]
+  for step in 0..60 {
+    history.advance(
+      ring,
+      if step % 3 == 0 { :everyone } else { :one(history.now.movers(:everyone)[0]) },
+    )
+    states.push(history.now.state)
+    expect List.filled_by(states.size, earlier => history.state_at(ring, earlier)) == states
+  }
+}

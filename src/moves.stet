@@ -48,6 +48,17 @@ pub fn next_move(program: Program, state: State, node: Node) -> Move? {
   }
 }
 
+// The state after a turn that moves some node. It works out only the moves that the turn needs.
+pub fn moved(program: Program, take state: State, turn: Turn) -> State {
+  proved require program.allows(state)
+  claim if succeeds { program.allows(result) }
+
+  :one(node) = turn else return Snapshot(program, state).after(turn)
+  move = next_move(program, state, node) else panic("the caller knows that the node can move")
+  state.set_node(node, move.values)
+  state
+}
+
 // A node reads only itself and its neighbors: the rest of the state makes no difference to its
 // move.
 pub proof fn only_neighbors_matter(program: Program, a: State, b: State, node: Node) {
@@ -226,4 +237,15 @@ spec fn Snapshot.move_made(self, node: Int, turn: Turn) -> Move? {
 
 pub spec fn Snapshot.count_movers(self, turn: Turn) -> Int {
   range_list(0, @moves.size).count(node => @move_made(node, turn) is not none)
+}
+
+// A turn has only one outcome in a state.
+pub proof fn one_outcome(a: Snapshot, b: Snapshot, turn: Turn, after_a: State, after_b: State) {
+  require a.is_of(b.program),
+    a.state == b.state,
+    a.leads_to(after_a, turn),
+    b.leads_to(after_b, turn)
+  claim after_a == after_b, a.count_movers(turn) == b.count_movers(turn)
+
+  prove a.moves == b.moves
 }

@@ -1,9 +1,10 @@
 // Puts the result of a run into words.
 import ./adversary { Coverage }
+import ./cycle { Sighting }
 import ./history { History, recovery, relapses }
 import ./moves { Fault }
 import ./program { Program }
-import ./run { Run, Sighting }
+import ./run { Run }
 import ./script { Script }
 
 // Such as "a ring of 5 nodes, K=6".

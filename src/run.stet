@@ -1,7 +1,7 @@
 // Runs the rules under a scheduler, until there's nothing more to learn.
 import random
 import ./adversary { Adversary, Coverage }
-import ./cycle { Cycle, Lookout }
+import ./cycle { Lookout, Sighting }
 import ./history { CannotMove, History, relapses }
 import ./moves { Snapshot, Turn }
 import ./program { Program }
@@ -30,19 +30,22 @@ pub type Ending =
   | out_of_steps
   | replayed
 
-// A cycle, and the step of the run at which it began.
-pub data Sighting { cycle: Cycle, step: Size }
-
-// The step at which the cycle closed.
-pub fn Sighting.end(self) -> Int { @step + @cycle.lap.step() }
-
 pub type Run {
   pub readonly history: History,
   pub readonly ending: Ending,
   pub readonly sighting: Sighting?,
   pub readonly coverage: Coverage?,
 }
-  claim if @sighting is some(sighting) { sighting.cycle.lap.is_of(@history.now.program) }
+  claim is_first_cycle(@sighting, @history)
+
+// Whether this is the first cycle to close in the run, or there's none in either.
+spec fn is_first_cycle(sighting: Sighting?, history: History) -> Bool {
+  if sighting is some(found) {
+    found.is_in(history) and every step in 0..found.end() { not history.repeats_at(step) }
+  } else {
+    every step in 0..=history.step() { not history.repeats_at(step) }
+  }
+}
 
 // Whether the network righted itself, with no sign of trouble on the way.
 pub fn Run.is_good(self) -> Bool {
@@ -58,29 +61,31 @@ pub fn Run.is_good(self) -> Bool {
 
 // A run that hasn't ended yet.
 type Progress { history: History, lookout: Lookout, sighting: Sighting? = none }
-  claim if @sighting is some(sighting) { sighting.cycle.lap.is_of(@history.now.program) }
+  claim is_first_cycle(@sighting, @history)
+  claim if @sighting is none { @lookout.has_seen(@history.trail) }
 
 fn Progress.new(program: Program, start: State) -> Progress {
   proved require program.allows(start)
 
-  var progress = Progress { history: History(program, start), lookout: Lookout() }
-  progress.look_for_cycle(program)
-  progress
+  history = History(program, start)
+  var lookout = Lookout()
+  sighting = lookout.notice(program, history)
+  Progress { history, lookout, sighting }
 }
 
-fn Progress.advance(edit self, program: Program, turn: Turn) {
+fn Progress.advanced(take self, program: Program, turn: Turn) -> Progress {
   proved require @history.is_of(program), @history.now.count_movers(turn) > 0
-
-  @history.advance(program, turn)
-  @look_for_cycle(program)
-}
-
-fn Progress.look_for_cycle(edit self, program: Program) {
-  proved require @history.is_of(program)
-
-  if @sighting is none and @lookout.notice(program, @history) is some(cycle) {
-    @sighting = Sighting { step: @history.step() - cycle.lap.step(), cycle }
+  claim if succeeds {
+    result.history.is_of(program)
+      and result.history.start == @history.start
+      and result.history.turns == @history.turns + [turn]
+      and result.history.health == @history.health + [result.history.now.is_healthy]
   }
+
+  var history = take @history, lookout = take @lookout, sighting = take @sighting
+  history.advance(program, turn)
+  if sighting is none { sighting = lookout.notice(program, history) }
+  Progress { history, lookout, sighting }
 }
 
 fn Progress.end(take self, ending: Ending, coverage: Coverage? = none) -> Run {
@@ -104,7 +109,7 @@ pub fn run(program: Program, settings: Settings, seed: u32) -> Run {
     // The watch goes on for as long as the adversary knows of more harm to do.
     if settings.scheduler is :unhelpful and (ending is none or ending == :watched) {
       if adversary.next_move(program, progress.history.now) is some(node) {
-        progress.advance(program, :one(node))
+        progress = progress.advanced(program, :one(node))
         continue
       }
     }
@@ -116,7 +121,7 @@ pub fn run(program: Program, settings: Settings, seed: u32) -> Run {
       :simultaneous => Turn.everyone
     }
 
-    progress.advance(program, turn)
+    progress = progress.advanced(program, turn)
   }
 }
 
@@ -127,7 +132,7 @@ pub fn follow(program: Program, script: Script) -> Run {
   var progress = Progress(program, script.start)
   for step, turn in script.turns {
     if progress.history.now.movers(turn).is_empty() { fail CannotMove { step } }
-    progress.advance(program, turn)
+    progress = progress.advanced(program, turn)
   }
 
   ending: Ending = if progress.history.now.is_at_rest() { :at_rest } else { :replayed }

@@ -1,5 +1,5 @@
 // Explores the states that single moves can reach.
-import ./moves { Snapshot, is_healthy, next_move }
+import ./moves { Snapshot, is_healthy, moved, next_move }
 import ./network { Network, Node }
 import ./program { Program }
 import ./state { State }
@@ -43,7 +43,7 @@ pub fn explore(program: Program, start: State, limit: Size) -> Explored {
       }
 
       from = frame.number
-      next = moved(program, frame.state, node)
+      next = moved(program, frame.state, :one(node))
       to = numbers.get(next) else visits.size
       if to == limit { return Explored { visits, is_complete: false } }
       visits[from].successors.push(to)
@@ -69,16 +69,6 @@ fn open(program: Program, take state: State, number: Size, edit visits: List<Vis
   now = Snapshot(program, state)
   visits[number].is_at_rest = now.is_at_rest()
   Frame { number, untried: by_unrest(program, now), state: now.state }
-}
-
-fn moved(program: Program, state: State, node: Node) -> State {
-  proved require program.allows(state)
-  claim if succeeds { program.allows(result) }
-
-  move = next_move(program, state, node) else panic("only nodes that can move are tried")
-  var next = copy state
-  next.set_node(node, move.values)
-  next
 }
 
 // The nodes that can move, ending with the one whose move leaves the most nodes able to move. A
