@@ -2,7 +2,7 @@
 import random
 import ./adversary { Adversary, Coverage }
 import ./cycle { Lookout, Sighting }
-import ./history { CannotMove, History, relapses }
+import ./history { CannotMove, History, relapses, same_turns_agree }
 import ./moves { Snapshot, Turn }
 import ./program { Program }
 import ./script { Script }
@@ -49,13 +49,14 @@ spec fn is_first_cycle(sighting: Sighting?, history: History) -> Bool {
 
 // Whether the network righted itself, with no sign of trouble on the way.
 pub fn Run.is_good(self) -> Bool {
-  // Once a good run is healthy, it stays so.
-  claim if result {
-    @history.now.is_healthy and every step in 1..@history.health.size {
-      if @history.health[step - 1] { @history.health[step] }
-    }
+  // A good run ends healthy, stays so once it is, and is never in the same unhealthy state twice.
+  spec is_untroubled = @history.now.is_healthy and every step in 1..@history.health.size {
+    (@history.health[step] or not @history.health[step - 1]) and not @history.repeats_at(step)
   }
 
+  claim result == is_untroubled
+
+  prove if @sighting is some(found) { @history.repeats_at(found.end()) }
   @history.now.is_healthy and relapses(@history.health).is_empty() and @sighting is none
 }
 
@@ -82,6 +83,10 @@ fn Progress.advanced(take self, program: Program, turn: Turn) -> Progress {
       and result.history.health == @history.health + [result.history.now.is_healthy]
   }
 
+  claim if succeeds and @sighting is none and result.sighting is some(found) {
+    found.end() == result.history.step()
+  }
+
   var history = take @history, lookout = take @lookout, sighting = take @sighting
   history.advance(program, turn)
   if sighting is none { sighting = lookout.notice(program, history) }
@@ -92,17 +97,51 @@ fn Progress.end(take self, ending: Ending, coverage: Coverage? = none) -> Run {
   Run { history: @history, ending, sighting: @sighting, coverage }
 }
 
+// The start has a stream of its own, so that a seed gives every scheduler the same start.
+fn scrambled(program: Program, seed: u32) -> State {
+  var scrambling = random.stream(seed, 0)
+  scramble(program.variables, program.network, edit scrambling)
+}
+
 pub fn run(program: Program, settings: Settings, seed: u32) -> Run {
   proved require settings.suit(program)
-  claim if succeeds { result.history.is_of(program) }
 
-  // The start has a stream of its own, so that a seed gives every scheduler the same start.
-  var scrambling = random.stream(seed, 0), scheduling = random.stream(seed, 1)
-  start = settings.start else scramble(program.variables, program.network, edit scrambling)
+  // It runs these rules from the start that was asked for, with the scheduler's kind of turn.
+  claim if succeeds {
+    result.history.is_of(program)
+      and result.history.start == (settings.start else scrambled(program, seed))
+      and every turn in result.history.turns {
+        (turn is :everyone) == (settings.scheduler is :simultaneous)
+      }
+  }
 
-  var progress = Progress(program, start), healthy_states = 0
+  // The reason that it gives for ending is true.
+  claim if succeeds {
+    history = result.history
+    match result.ending {
+      :at_rest => every move in history.now.moves { move is none }
+      :watched => history.step() >= settings.watch
+        and every step in history.step() - settings.watch..=history.step() { history.health[step] }
+      :cycling => settings.scheduler is not :single
+        and result.sighting is some(sighting)
+        and sighting.end() == history.step()
+      :out_of_steps => not history.now.is_healthy and history.step() >= settings.max_steps
+      :replayed => false
+    }
+  }
+
+  var progress = Progress(program, settings.start else scrambled(program, seed))
+  var scheduling = random.stream(seed, 1), healthy_states = 0
   var adversary = Adversary(settings.search else default_limit(program.network))
   loop {
+    spec step = progress.history.step()
+
+    invariant 0 <= healthy_states <= step
+    invariant every earlier in step - healthy_states..step { progress.history.health[earlier] }
+    invariant if progress.sighting is some(found) and settings.scheduler is not :single {
+      found.end() == step
+    }
+
     healthy_states = if progress.history.now.is_healthy { healthy_states + 1 } else { 0 }
     ending = progress.ending(healthy_states, settings)
 
@@ -127,7 +166,19 @@ pub fn run(program: Program, settings: Settings, seed: u32) -> Run {
 
 pub fn follow(program: Program, script: Script) -> Run {
   proved require program.allows(script.start)
-  claim if succeeds { result.history.is_of(program) }
+
+  // It takes just the script's turns, from the script's start.
+  claim if succeeds {
+    result.history.is_of(program)
+      and result.history.start == script.start
+      and result.history.turns == script.turns
+      and result.ending
+        == if every move in result.history.now.moves { move is none } {
+          :at_rest
+        } else {
+          :replayed
+        }
+  }
 
   var progress = Progress(program, script.start)
   for step, turn in script.turns {
@@ -137,6 +188,28 @@ pub fn follow(program: Program, script: Script) -> Run {
 
   ending: Ending = if progress.history.now.is_at_rest() { :at_rest } else { :replayed }
   progress.end(ending)
+}
+
+// What --replay does with a reported cycle ends in the unhealthy state that the run had at both of
+// the cycle's ends, after as many moves as the run made between them.
+pub proof fn a_cycle_replays(program: Program, reported: Run, sighting: Sighting) {
+  require reported.history.is_of(program),
+    reported.sighting is some(found) and identical(found, sighting)
+
+  spec lap = sighting.cycle.lap
+  spec history = reported.history
+  claim if follow(program, Script { start: lap.start, turns: lap.turns }) returns again {
+    again.history.now.state == lap.start
+      and not again.history.now.is_healthy
+      and history.trail[sighting.step].state == lap.start
+      and history.trail[sighting.end()].state == lap.start
+      and again.history.moves[lap.step()]
+        == history.moves[sighting.end()] - history.moves[sighting.step]
+  }
+
+  if follow(program, Script { start: lap.start, turns: lap.turns }) returns again {
+    same_turns_agree(again.history, history, sighting.step)
+  }
 }
 
 // `healthy_states` is how many states in a row have been healthy, up to this one.
