@@ -109,6 +109,22 @@ pub fn History.state_at(self, program: Program, step: Size) -> State {
   state
 }
 
+// Each node that moved in one of the first `steps` steps counts once for that step.
+pub spec fn History.moves_made(self, steps: Int) -> Int {
+  require 0 <= steps <= @turns.size
+
+  if steps == 0 {
+    0
+  } else {
+    @moves_made(steps - 1) + @trail[steps - 1].count_movers(@turns[steps - 1])
+  }
+}
+
+pub proof fn counts_every_move(history: History, steps: Int) {
+  require 0 <= steps <= history.turns.size
+  claim history.moves[steps] == history.moves_made(steps)
+}
+
 // Whether this step has the state of an earlier, unhealthy one.
 pub spec fn History.repeats_at(self, step: Int) -> Bool {
   0 <= step < @trail.size and any earlier in 0..step {

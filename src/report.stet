@@ -1,7 +1,7 @@
 // Puts the result of a run into words.
 import ./adversary { Coverage }
 import ./cycle { Sighting }
-import ./history { History, recovery, relapses }
+import ./history { History, counts_every_move, recovery, relapses }
 import ./moves { Fault }
 import ./program { Program }
 import ./run { Run }
@@ -16,6 +16,13 @@ pub fn subject(program: Program) -> Text {
 
 pub fn findings(program: Program, run: Run) -> Text {
   proved require run.history.is_of(program)
+  claim if succeeds {
+    result.starts_with("{outcome(run)}\n{relapse_summary(run.history)}\n")
+  }
+
+  claim if succeeds and run.sighting is some(sighting) {
+    result.ends_with(cycle_summary(program, sighting))
+  }
 
   var text = "{outcome(run)}\n{relapse_summary(run.history)}\n"
   if not run.history.now.is_healthy and run.ending is not :cycling {
@@ -45,6 +52,16 @@ fn search_summary(coverage: Coverage, run: Run) -> Text {
 fn cycle_summary(program: Program, sighting: Sighting) -> Text {
   proved require sighting.cycle.lap.is_of(program)
 
+  // It gives the cycle's own moves and steps, and ends with the script that replays it.
+  claim if succeeds {
+    cycle = sighting.cycle.lap
+    result.starts_with(
+      "Unhealthy cycle of "
+        + work_done(cycle, cycle.step())
+        + ": step {sighting.end()} has the same state as step {sighting.step}.\n"
+    ) and result.ends_with(Script { start: cycle.start, turns: cycle.turns }.show(program))
+  }
+
   lap = sighting.cycle.lap
   length = moves_until(lap, lap.step())
   end = sighting.end()
@@ -73,6 +90,27 @@ pub fn replay_verdict(history: History) -> Str {
 }
 
 fn outcome(run: Run) -> Text {
+  // A recovery is reported with the moves that were made up to it.
+  claim if recovery(run.history.health) is some(step) {
+    result.starts_with(
+      if step == 0 {
+        "Healthy from the start,"
+      } else {
+        "Recovered after " + work_done(run.history, step) + ","
+      }
+    )
+  }
+
+  // A network that ends unhealthy is never called recovered, and all of its moves are counted.
+  claim if not run.history.now.is_healthy {
+    work = work_done(run.history, run.history.step())
+    result.starts_with(match run.ending {
+      :at_rest => "Stuck after " + work + ":"
+      :cycling => "Never recovers: after " + work + ","
+      else => "Not recovered after " + work + ","
+    })
+  }
+
   history = run.history
   step = recovery(history.health) else {
     effort = moves_until(history, history.step())
@@ -102,6 +140,12 @@ fn outcome(run: Run) -> Text {
 }
 
 fn relapse_summary(history: History) -> Text {
+  claim if relapses(history.health).is_empty() {
+    result == "No relapses."
+  } else {
+    result.starts_with(amount(relapses(history.health).size, "relapse") + ",")
+  }
+
   steps = relapses(history.health)
   first = steps.first() else return "No relapses."
   healthy = history.health.find(true) else panic("a relapse follows a healthy step")
@@ -109,7 +153,29 @@ fn relapse_summary(history: History) -> Text {
   "{counted(steps.size, "relapse")}, {place}. It was first healthy after {moves_until(history, healthy)}."
 }
 
-fn moves_until(history: History, step: Size) -> Text { effort(history.moves[step], step) }
+fn moves_until(history: History, step: Size) -> Text {
+  proved require step <= history.step()
+  claim result == work_done(history, step)
+
+  proof counts_every_move(history, step)
+  effort(history.moves[step], step)
+}
+
+// The words for the first `steps` steps of a run, and the moves that were made in them.
+spec fn work_done(history: History, steps: Int) -> [u8] {
+  require 0 <= steps <= history.step()
+
+  moves = history.moves_made(steps)
+  if moves == steps {
+    amount(moves, "move")
+  } else {
+    amount(moves, "move") + " in " + amount(steps, "step")
+  }
+}
+
+spec fn amount(count: Int, noun: [u8]) -> [u8] {
+  decimal_with_commas(count) + " " + noun + if count == 1 { "" } else { "s" }
+}
 
 // Steps are only worth naming if several nodes moved in one.
 fn effort(moves: Int, steps: Int) -> Text {
@@ -120,7 +186,11 @@ fn effort(moves: Int, steps: Int) -> Text {
   }
 }
 
-fn counted(count: Int, noun: Str) -> Text { count.with_noun(noun, "{noun}s") }
+fn counted(count: Int, noun: Str) -> Text {
+  claim result == amount(count, noun)
+
+  count.with_noun(noun, "{noun}s")
+}
 
 // Says where the fault is in the rules, and how to meet it again.
 pub fn fault(program: Program, fault: Fault, file_name: Str, source: Str) -> Text {
