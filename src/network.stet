@@ -5,8 +5,33 @@ pub type Node = Size
 
 type Shape = ring | tree(parents: List<Node?>) | other
 
-// Each node's neighbors are in rising order, and every link goes both ways.
 pub type Network { links: List<List<Node>>, shape: Shape }
+  claim every neighbors in @links { neighbors.is_sorted() }, go_both_ways(@links)
+  // A node's `left`, `right` and `parent` are among its neighbors.
+  claim if @shape is :ring {
+    every node, neighbors in @links { neighbors.has(Node((node + 1) % @links.size)) }
+  }
+  claim if @shape is :tree(parents) { are_linked(parents, @links) }
+
+spec fn has_link(links: [List<Node>], from: Int, to: Int) -> Bool {
+  0 <= from < links.size and any neighbor in links[from] { neighbor == to }
+}
+
+spec fn go_both_ways(links: [List<Node>]) -> Bool {
+  every node, neighbors in links {
+    every neighbor in neighbors { has_link(links, neighbor, node) }
+  }
+}
+
+spec fn are_linked(parents: [Node?], links: [List<Node>]) -> Bool {
+  every node, found in parents {
+    if found is some(parent) { has_link(links, parent, node) }
+  }
+}
+
+pub spec fn Network.is_neighbor(self, node: Int, other: Int) -> Bool {
+  has_link(@links, node, other)
+}
 
 pub type BadGraph { pub message: Text }
 
@@ -16,6 +41,8 @@ pub fn Network.neighbors(self, node: Node) -> [Node] { @links[node] }
 
 // Returns where `other` is in the list of `node`'s neighbors.
 pub fn Network.find_neighbor(self, node: Node, other: Node) -> Size? {
+  claim (result is not none) == @is_neighbor(node, other)
+
   neighbors = @neighbors(node)
   at = neighbors.partition_point(neighbor => neighbor < other)
   if neighbors.get(at) == other { at } else { none }
@@ -25,12 +52,24 @@ pub fn Network.is_ring(self) -> Bool { @shape is :ring }
 
 pub fn Network.is_tree(self) -> Bool { @shape is :tree(_) }
 
-pub fn Network.left(self, node: Node) -> Node { (node + @size() - 1) % @size() }
+pub fn Network.left(self, node: Node) -> Node {
+  require @is_ring(), node < @size()
+  claim @is_neighbor(node, result)
 
-pub fn Network.right(self, node: Node) -> Node { (node + 1) % @size() }
+  (node + @size() - 1) % @size()
+}
+
+pub fn Network.right(self, node: Node) -> Node {
+  require @is_ring(), node < @size()
+  claim @is_neighbor(node, result)
+
+  (node + 1) % @size()
+}
 
 // Node 0 is the root of a tree, and has no parent.
 pub fn Network.parent(self, node: Node) -> Node? {
+  claim if result is some(parent) { @is_neighbor(node, parent) }
+
   :tree(parents) = @shape else panic("only a tree has parents")
   parents[node]
 }
@@ -102,6 +141,16 @@ fn from_edges(size: Size, edges: [(Node, Node)]) -> Network {
 }
 
 fn link(size: Size, edges: [(Node, Node)]) -> List<List<Node>> {
+  claim result.size == size, every neighbors in result { neighbors.is_sorted() }
+
+  // Two nodes are linked exactly when an edge joins them.
+  claim every (a, b) in edges { has_link(result, a, b) and has_link(result, b, a) }
+  claim every node, neighbors in result {
+    every other in neighbors {
+      edges.has((Node(node), other)) or edges.has((other, Node(node)))
+    }
+  }
+
   var links = List.filled(size, List<Node>())
   for (a, b) in edges {
     links[a].push(b)
@@ -118,6 +167,8 @@ fn link(size: Size, edges: [(Node, Node)]) -> List<List<Node>> {
 
 // Hangs the graph from node 0. Returns none if it has a loop or is in several pieces.
 fn tree_parents(links: [List<Node>]) -> List<Node?>? {
+  claim if result is some(parents) { are_linked(parents, links) }
+
   var parents = List<Node?>.filled(links.size, none), waiting: List<Node> = [0], reached = 0
   while waiting.pop() is some(node) {
     reached += 1
