@@ -1,6 +1,7 @@
 // Reads the declarations in a rules file, for one network.
 import ./expression { Expression, Formula }
 import ./network { Network, Node }
+import ./reach { Bounds, Scope, never_further }
 import ./reader { Meaning, Needs, Reader, Type, constant }
 import ./state { Domain, State, Values, Variable }
 import ./tokens { Mistake, Token }
@@ -24,6 +25,39 @@ pub type Program {
   pub readonly rules: List<Rule> = [],
   pub readonly healthy: Formula,
   definitions: List<Expression> = [],
+  pub readonly scope: ProofOnly<Scope> = proof_only(Scope {}),
+}
+  claim @scope.variables == @variables, describes(@scope, @definitions)
+  // No rule reaches past its node's neighbors.
+  claim every rule in @rules { rule.is_local(@scope) }
+
+spec fn describes(scope: Scope, definitions: [Expression]) -> Bool {
+  scope.definitions.size == definitions.size
+    and every at, definition in definitions { scope.keeps(definition, scope.definitions[at]) }
+}
+
+pub spec fn Rule.is_local(self, scope: Scope) -> Bool {
+  scope.reach(@condition.expression, []) <= 1
+    and every assignment in @assignments { scope.reach(assignment.value.expression, []) <= 1 }
+}
+
+// What's known of the rules and definitions so far stays true as more is declared.
+proof fn still_holds(program: Program, later: Scope) {
+  require later.extends(program.scope)
+  claim every at, definition in program.definitions {
+    later.keeps(definition, later.definitions[at])
+  } by {
+    never_further(definition, later, [], program.scope, [])
+  }
+
+  claim every rule in program.rules { rule.is_local(later) } by {
+    never_further(rule.condition.expression, later, [], program.scope, [])
+    prove every assignment in rule.assignments {
+      later.reach(assignment.value.expression, []) <= 1
+    } by {
+      never_further(assignment.value.expression, later, [], program.scope, [])
+    }
+  }
 }
 
 pub fn Program.value<V: Values>(self, formula: Formula, values: V, node: Node) -> Int {
@@ -59,6 +93,9 @@ pub fn parse(source: Str, network: Network, overrides: Map<Text, Int> = Map()) -
 }
 
 fn Program.read_constant(edit self, edit reader: Reader, overrides: Map<Text, Int>) {
+  proved require reader.is_after(@scope)
+  claim if succeeds { reader.is_after(@scope) }
+
   name = reader.tokens.name()
   reader.tokens.skip("=")
   formula = reader.formula(:constant, :number)
@@ -73,17 +110,24 @@ fn Program.constant_value(self, formula: Formula) -> Int {
 }
 
 fn Program.read_variable(edit self, edit reader: Reader) {
+  proved require reader.is_after(@scope)
+  claim if succeeds { reader.is_after(@scope) }
+
   name = reader.tokens.name()
   reader.tokens.skip(":")
   domain = @read_domain(edit reader)
   needs = Needs { own_node: true, variables: true }
+  variable = Variable { name: name.text, domain }
+  reader.extend_scope(proof_only(Scope { ..@scope, variables: @variables + [variable] }))
+  proof still_holds(self, reader.scope)
   reader.declare(name, Meaning {
     expression: :variable(@variables.size),
     type: type_of(domain),
     needs,
   })
 
-  @variables.push(Variable { name: name.text, domain })
+  @variables.push(variable)
+  @scope = reader.scope
 }
 
 fn type_of(domain: Domain) -> Type {
@@ -96,6 +140,9 @@ fn type_of(domain: Domain) -> Type {
 }
 
 fn Program.read_domain(self, edit reader: Reader) -> Domain {
+  proved require reader.is_after(@scope)
+  claim if succeeds { reader.is_after(@scope) }
+
   if reader.tokens.eat("bool") { return :truth }
   if reader.tokens.eat("neighbor") { return :neighbor }
   if reader.tokens.eat("\{") { return @read_choices(edit reader) }
@@ -113,6 +160,9 @@ fn Program.read_domain(self, edit reader: Reader) -> Domain {
 }
 
 fn Program.read_choices(self, edit reader: Reader) -> Domain {
+  proved require reader.is_after(@scope)
+  claim if succeeds { reader.is_after(@scope) }
+
   var words: List<Token> = [reader.tokens.name()]
   while reader.tokens.eat(",") { words.push(reader.tokens.name()) }
   reader.tokens.skip("}")
@@ -127,15 +177,26 @@ fn Program.read_choices(self, edit reader: Reader) -> Domain {
 }
 
 fn Program.read_definition(edit self, edit reader: Reader) {
+  proved require reader.is_after(@scope)
+  claim if succeeds { reader.is_after(@scope) }
+
   name = reader.tokens.name()
   reader.tokens.skip("=")
   typed = reader.any_formula(:definition)
   expression = Expression.definition(@definitions.size, reader.height)
+  spec bounds = Bounds { distance: typed.type.distance(), reach: Int(reader.needs.reach) }
+  reader.extend_scope(proof_only(Scope { ..@scope, definitions: @scope.definitions + [bounds] }))
+  proof still_holds(self, reader.scope)
+  proof never_further(typed.expression, reader.scope, [], @scope, [])
   reader.declare(name, Meaning { expression, type: typed.type, needs: reader.needs })
   @definitions.push(typed.expression)
+  @scope = reader.scope
 }
 
 fn Program.read_rule(edit self, edit reader: Reader) {
+  proved require reader.is_after(@scope)
+  claim if succeeds { reader.is_after(@scope) }
+
   name = reader.tokens.name()
   if @rules.any(rule => rule.name == name.text) {
     fail name.mistake("there's already a rule named '{name.text}'")
@@ -153,6 +214,8 @@ fn Program.read_rule(edit self, edit reader: Reader) {
 }
 
 fn Program.read_assignment(self, edit reader: Reader, earlier: [Assignment]) -> Assignment {
+  proved require reader.is_after(@scope)
+
   target = reader.tokens.next()
   if reader.tokens.peek().text == "." {
     fail target.mistake("a node can set only its own variables")

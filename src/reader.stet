@@ -1,6 +1,7 @@
 // Reads expressions, and checks their names and types as it goes.
 import ./expression { Expression, Fact, Fold, Formula, Gather, Items, Operator, max_height }
 import ./network { Network }
+import ./reach { Bounds, Scope, far, never_further }
 import ./state { no_node }
 import ./tokens { Mistake, Token, Tokens }
 
@@ -30,9 +31,47 @@ pub type Reader {
   // These describe the formula that was read last.
   pub readonly needs: Needs = Needs {},
   pub readonly height: Int = 0,
+
+  pub readonly scope: ProofOnly<Scope> = proof_only(Scope {}),
+}
+  claim every _, meaning in @names { meaning.is_true_in(@scope) }
+
+pub spec fn Type.distance(self) -> Int {
+  if self is :node(hops) { Int(hops) } else { far }
 }
 
+pub spec fn Meaning.is_true_in(self, scope: Scope) -> Bool {
+  scope.keeps(@expression, Bounds { distance: @type.distance(), reach: Int(@needs.reach) })
+}
+
+spec fn Reader.distances(self) -> [Int] { @items.map(item => item.1.distance()) }
+
+// Whether the reader has noted how far this expression reads, and how far away its value can be.
+spec fn Reader.covers(self, typed: Typed) -> Bool {
+  @scope.reach(typed.expression, @distances()) <= Int(@needs.reach)
+    and @scope.distance(typed.expression, @distances()) <= typed.type.distance()
+}
+
+spec fn Reader.covers_set(self, set: Items, item: Type) -> Bool {
+  @scope.set_reach(set, @distances()) <= Int(@needs.reach)
+    and @scope.item_distance(set, @distances()) <= item.distance()
+}
+
+// Whether it's further on in the same fold of the same formula, and has forgotten no read.
+spec fn Reader.continues(self, earlier: Reader) -> Bool {
+  @scope == earlier.scope
+    and @items == earlier.items
+    and @place == earlier.place
+    and Int(@needs.reach) >= Int(earlier.needs.reach)
+    and if @place is :rule and earlier.needs.reach is not :more { @needs.reach is not :more }
+}
+
+// Whether it's between formulas, and these are the declarations so far.
+pub spec fn Reader.is_after(self, scope: Scope) -> Bool { @scope == scope and @items.is_empty() }
+
 pub fn Reader.new(source: Str, network: Network) -> Reader {
+  claim if succeeds { result.is_after(Scope {}) }
+
   Reader { tokens: Tokens(source), network, names: built_in_names(network) }
 }
 
@@ -59,8 +98,20 @@ fn fact(which: Fact, type: Type) -> Meaning {
 }
 
 pub fn Reader.declare(edit self, name: Token, take meaning: Meaning) {
+  proved require meaning.is_true_in(@scope)
+
   @check_unused(name)
   @names[name.text] = meaning
+}
+
+pub fn Reader.extend_scope(edit self, scope: ProofOnly<Scope>) {
+  proved require scope.extends(@scope)
+
+  prove every _, meaning in @names { meaning.is_true_in(scope) } by {
+    never_further(meaning.expression, scope, [], @scope, [])
+  }
+
+  @scope = scope
 }
 
 pub fn Type.describe(self) -> Text {
@@ -103,11 +154,19 @@ fn Typed.instead_of(self, type: Type) -> Mistake {
 }
 
 pub fn Reader.formula(edit self, place: Place, type: Type) -> Formula {
+  proved require @is_after(@scope)
+  claim if succeeds { @is_after(old @scope) }
+  claim if succeeds and place is :rule { @scope.reach(result.expression, []) <= 1 }
+
   typed = @any_formula(place)
   Formula { at: typed.at, expression: typed.of_type(type) }
 }
 
 pub fn Reader.any_formula(edit self, place: Place) -> Typed {
+  proved require @is_after(@scope)
+  claim if succeeds { @is_after(old @scope) and @covers(result) }
+  claim if succeeds and place is :rule { @needs.reach is not :more }
+
   @place = place
   @needs = Needs {}
   too_deep = @tokens.peek().mistake("this is nested too deeply")
@@ -117,7 +176,13 @@ pub fn Reader.any_formula(edit self, place: Place) -> Typed {
   typed
 }
 
-fn Reader.expression(edit self, type: Type) -> Expression { @operation(0).of_type(type) }
+fn Reader.expression(edit self, type: Type) -> Expression {
+  claim if succeeds {
+    @continues(old self) and @scope.reach(result, @distances()) <= Int(@needs.reach)
+  }
+
+  @operation(0).of_type(type)
+}
 
 // An operator with a higher level binds more tightly.
 const comparing = 3
@@ -149,6 +214,7 @@ table numeric_operator(symbol: Str) -> (Operator, Type)? {
 // Reads operands that are joined by operators of at least this level.
 fn Reader.operation(edit self, lowest: Int) -> Typed {
   max_depth 500
+  claim if succeeds { @continues(old self) and @covers(result) }
 
   var left = @attributes(@operand())
   while infix_level(@tokens.peek().text) is some(level) and level >= lowest {
@@ -181,6 +247,8 @@ fn combine(take left: Typed, symbol: Token, take right: Typed) -> Typed {
 }
 
 fn Reader.operand(edit self) -> Typed {
+  claim if succeeds { @continues(old self) and @covers(result) }
+
   token = @tokens.next()
   at = token.at
   if token.kind is :number(value) {
@@ -215,6 +283,8 @@ fn Reader.operand(edit self) -> Typed {
 }
 
 fn Reader.named(edit self, name: Token) -> Typed {
+  claim if succeeds { @continues(old self) and @covers(result) }
+
   at = name.at
   if @items.find_where(item => item.0 == name.text) is some(index) {
     return Typed { expression: :item(@items.size - 1 - index), type: @items[index].1, at }
@@ -222,11 +292,16 @@ fn Reader.named(edit self, name: Token) -> Typed {
 
   meaning = @meaning(name)
   @note(meaning.needs, name)
+  proof never_further(meaning.expression, @scope, @distances(), @scope, [])
   Typed { expression: meaning.expression, type: meaning.type, at }
 }
 
 // Adds to what the formula needs, unless its place can't supply that.
 fn Reader.note(edit self, needs: Needs, word: Token) {
+  claim if succeeds {
+    @continues(old self) and Int(@needs.reach) >= Int(needs.reach)
+  }
+
   if @place.refusal(needs, word.text) is some(message) { fail word.mistake(message) }
 
   @needs = Needs {
@@ -250,6 +325,8 @@ fn Place.refusal(self, needs: Needs, word: Str) -> Text? {
 }
 
 fn Reader.meaning(self, name: Token) -> Meaning {
+  claim if succeeds { result.is_true_in(@scope) }
+
   @check_shape(name)
   if @names.get(name.text) is some(meaning) { return meaning }
   if name.kind is :name { fail name.mistake("'{name.text}' isn't declared above this") }
@@ -274,6 +351,9 @@ fn Reader.check_unused(self, name: Token) {
 
 // Reads each `.name` after a node, apart from a set of nodes, which is left for a fold.
 fn Reader.attributes(edit self, take first: Typed) -> Typed {
+  proved require @covers(first)
+  claim if succeeds { @continues(old self) and @covers(result) }
+
   var owner = first
   while not @tokens.second_is("neighbors")
       and not @tokens.second_is("children")
@@ -293,15 +373,20 @@ fn Reader.attributes(edit self, take first: Typed) -> Typed {
 
 // Reads the inside of a fold's parentheses.
 fn Reader.fold(edit self, gather: Gather, at: Size) -> Typed {
+  claim if succeeds { @continues(old self) and @covers(result) }
+
   name = @tokens.name()
   @check_unused(name)
   @tokens.skip("in")
   (items, item_type) = @fold_items()
+  spec inner = @distances() + [@scope.item_distance(items, @distances())]
 
   @items.push((name.text, item_type))
   filter: Expression = if @tokens.eat("where") { @expression(:truth) } else { :number(1) }
   @tokens.skip(":")
   body = @expression(if gather is :sum | :min | :max { :number } else { :truth })
+  proof never_further(filter, @scope, inner, @scope, @distances())
+  proof never_further(body, @scope, inner, @scope, @distances())
   _ = @items.pop()
 
   (type, if_empty) = fold_result(gather, item_type)
@@ -321,6 +406,8 @@ fn fold_result(gather: Gather, item: Type) -> (Type, Int?) {
 
 // Reads what a fold ranges over, and returns it with the type of each item.
 fn Reader.fold_items(edit self) -> (Items, Type) {
+  claim if succeeds { @continues(old self) and @covers_set(result.0, result.1) }
+
   next = copy @tokens.peek()
   if @tokens.eat("nodes") {
     @note(Needs { reach: :more }, next)
@@ -340,6 +427,9 @@ fn Reader.fold_items(edit self) -> (Items, Type) {
 }
 
 fn Reader.nodes_around(edit self, take owner: Typed) -> (Items, Type) {
+  proved require @covers(owner)
+  claim if succeeds { @continues(old self) and @covers_set(result.0, result.1) }
+
   set = @tokens.next()
   @check_shape(set)
   hops = owner.hops()
@@ -349,6 +439,8 @@ fn Reader.nodes_around(edit self, take owner: Typed) -> (Items, Type) {
 }
 
 fn Reader.conditional(edit self, at: Size) -> Typed {
+  claim if succeeds { @continues(old self) and @covers(result) }
+
   condition = @expression(:truth)
   @tokens.skip("then")
   yes = @operation(0)
@@ -360,6 +452,8 @@ fn Reader.conditional(edit self, at: Size) -> Typed {
 
 // Reads the arguments of abs(a), min(a, b) or max(a, b).
 fn Reader.call(edit self, function: Token) -> Typed {
+  claim if succeeds { @continues(old self) and @covers(result) }
+
   a = @expression(:number)
   expression: Expression = if function.text == "abs" {
     :binary(:distance, a, :number(0), function.at)
