@@ -1,5 +1,6 @@
 // Expressions whose names and types have been checked, and how to work out their values.
 import ./network { Network, Node }
+import ./reach { Scope, can_read, is_within, links_between, never_further }
 import ./state { Values, no_node }
 import ./tokens { Mistake }
 
@@ -59,6 +60,22 @@ type Evaluator<V: Values> {
   network: read Network,
   values: read V,
   items: List<Int> = [],
+  scope: ProofOnly<Scope>,
+}
+  claim @scope.describes(@definitions), @scope.points_nearby(@values, @network)
+
+spec fn Evaluator.distances(self, here: Node) -> [Int] {
+  @items.map(item => links_between(@network, here, item))
+}
+
+spec fn Evaluator.can_work_out(self, expression: Expression, here: Node, items: [Int]) -> Bool {
+  can_read(@values, @network, here, @scope.reach(expression, items))
+}
+
+// Whether it can work out the fold's filter and body, for an item that's this far away.
+spec fn Evaluator.can_gather(self, fold: Fold, here: Node, distance: Int) -> Bool {
+  items = @distances(here) + [distance]
+  @can_work_out(fold.filter, here, items) and @can_work_out(fold.body, here, items)
 }
 
 pub fn Formula.value<V: Values>(
@@ -67,8 +84,12 @@ pub fn Formula.value<V: Values>(
   network: Network,
   values: V,
   node: Node,
+  scope: ProofOnly<Scope>,
 ) -> Int {
-  var evaluator = Evaluator { definitions, network, values }
+  proved require scope.describes(definitions), scope.points_nearby(values, network)
+  proved require can_read(values, network, node, scope.reach(@expression, []))
+
+  var evaluator = Evaluator { definitions, network, values, scope }
   evaluator.value(@expression, node)
 }
 
@@ -96,6 +117,12 @@ pub fn Expression.height(self) -> Int {
 }
 
 fn Evaluator.value(edit self, expression: Expression, here: Node) -> Int {
+  proved require @can_work_out(expression, here, @distances(here))
+  claim if succeeds {
+    @items == old @items
+      and is_within(@network, here, result, @scope.distance(expression, @distances(here)))
+  }
+
   match expression {
     :number(value) => value
     :binary(operator, left, right, at) =>
@@ -105,8 +132,16 @@ fn Evaluator.value(edit self, expression: Expression, here: Node) -> Int {
     }
     :own(fact) => fact.value(@network, here)
     :variable(index) => @values.get(index, here)
-    :definition(index, _) => @value(@definitions[index], here)
-    :of(node, attribute, at) => @value(attribute, as_node(@value(node, here), at))
+    :definition(index, _) => {
+      definition = @definitions[index]
+      proof never_further(definition, @scope, @distances(here), @scope, [])
+      @value(definition, here)
+    }
+    :of(node, attribute, at) => {
+      there = as_node(@value(node, here), at)
+      proof never_further(attribute, @scope, @distances(there), @scope, [])
+      @value(attribute, there)
+    }
     :item(depth) => @items[@items.size - 1 - depth]
     :fold(fold) => @fold(fold, here)
   }
@@ -131,9 +166,18 @@ fn Fact.value(self, network: Network, node: Node) -> Int {
 }
 
 fn Evaluator.fold(edit self, fold: Fold, here: Node) -> Int {
+  spec item_distance = old @scope.item_distance(fold.items, @distances(here))
+  proved require can_read(@values, @network, here, @scope.set_reach(fold.items, @distances(here)))
+  proved require @can_gather(fold, here, item_distance)
+  claim if succeeds { @items == old @items }
+  claim if succeeds and fold.gather is :first and fold.if_empty == no_node {
+    is_within(@network, here, result, item_distance)
+  }
+
   var total: Int? = none
   match fold.items {
     :range(low, high) => for item in @value(low, here)..=@value(high, here) {
+      proof nearer_item(self, fold, here, item, item_distance)
       if @gather(fold, item, here, edit total) { break }
     }
     :neighbors(owner) | :children(owner) => {
@@ -141,6 +185,7 @@ fn Evaluator.fold(edit self, fold: Fold, here: Node) -> Int {
       network = @network
       skipped = if fold.items is :children(_) { network.parent(node) } else { none }
       for neighbor in network.neighbors(node) {
+        proof nearer_item(self, fold, here, neighbor, item_distance)
         if skipped != neighbor and @gather(fold, neighbor, here, edit total) { break }
       }
     }
@@ -151,8 +196,33 @@ fn Evaluator.fold(edit self, fold: Fold, here: Node) -> Int {
     else fail Mistake { at: fold.at, message: "{fold.gather.name} has nothing to choose from" }
 }
 
+proof fn nearer_item<V: Values>(
+  evaluator: Evaluator<V>,
+  fold: Fold,
+  here: Node,
+  item: Int,
+  limit: Int,
+) {
+  spec distance = links_between(evaluator.network, here, item)
+
+  require distance <= limit, evaluator.can_gather(fold, here, limit)
+
+  claim evaluator.can_gather(fold, here, distance)
+
+  scope = evaluator.scope
+  outer = evaluator.distances(here)
+  never_further(fold.filter, scope, outer + [distance], scope, outer + [limit])
+  never_further(fold.body, scope, outer + [distance], scope, outer + [limit])
+}
+
 // Adds one item to the total. Returns true if later items can't change it.
 fn Evaluator.gather(edit self, fold: Fold, item: Int, here: Node, edit total: Int?) -> Bool {
+  proved require @can_gather(fold, here, links_between(@network, here, item))
+  claim if succeeds { @items == old @items }
+  claim if succeeds and fold.gather is :first {
+    total is none or total == item or total == old total
+  }
+
   @items.push(item)
   found: Int? = if @value(fold.filter, here) == 1 { @value(fold.body, here) } else { none }
   _ = @items.pop()

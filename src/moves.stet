@@ -21,6 +21,8 @@ pub type Turn = one(Node) | everyone
 pub data Fault { mistake: Mistake, node: Node?, state: State }
 
 pub fn is_healthy(program: Program, state: State) -> Bool {
+  proved require program.allows(state)
+
   // The reader doesn't let this condition use a node of its own, so any will do.
   value = program.value(program.healthy, state, 0) catch mistake {
     fail Fault { mistake, node: none, state }
@@ -31,15 +33,13 @@ pub fn is_healthy(program: Program, state: State) -> Bool {
 
 // Returns none if no rule's condition holds at the node.
 pub fn next_move(program: Program, state: State, node: Node) -> Move? {
+  proved require program.allows(state)
   claim if succeeds {
     result == decide(program, Neighborhood(program.network, state, node))
   }
 
   claim succeeds == (decide(program, Neighborhood(program.network, state, node)) succeeds)
-  claim if program.allows(state)
-      and node < program.network.size()
-      and succeeds
-      and result is some(move) {
+  claim if node < program.network.size() and succeeds and result is some(move) {
     move.fits(program, node)
   }
 
@@ -62,7 +62,7 @@ pub fn moved(program: Program, take state: State, turn: Turn) -> State {
 // A node reads only itself and its neighbors: the rest of the state makes no difference to its
 // move.
 pub proof fn only_neighbors_matter(program: Program, a: State, b: State, node: Node) {
-  require node < program.network.size(), a.columns.size == b.columns.size
+  require node < program.network.size(), program.allows(a), program.allows(b)
   require every variable in 0..a.columns.size {
     agree(a.columns[variable], b.columns[variable], node)
       and every neighbor in program.network.neighbors(node) {
@@ -85,11 +85,20 @@ spec fn agree(a: [Int], b: [Int], node: Node) -> Bool {
   node < a.size and node < b.size and a[node] == b[node]
 }
 
+// Whether this is part of the program's network, with pointers that keep to their declarations.
+spec fn can_run(program: Program, seen: Neighborhood) -> Bool {
+  identical(seen.network, program.network) and program.scope.points_nearby(seen, program.network)
+}
+
 fn holds(program: Program, rule: Rule, seen: Neighborhood) -> Bool {
+  proved require can_run(program, seen), rule.is_local(program.scope)
+
   program.value(rule.condition, seen, seen.node) == 1
 }
 
 fn decide(program: Program, seen: Neighborhood) -> Move? {
+  proved require can_run(program, seen)
+
   // A node fires the first rule whose condition holds, and stays only if none does.
   claim if succeeds and result is some(move) {
     move.rule < program.rules.size
@@ -113,6 +122,8 @@ fn decide(program: Program, seen: Neighborhood) -> Move? {
 
 // Each assignment reads the old values, whatever the ones before it set.
 fn assign(program: Program, rule: Rule, seen: Neighborhood) -> List<Int> {
+  proved require can_run(program, seen), rule.is_local(program.scope)
+
   // A variable that the rule sets gets a value that its declaration allows, and the rest are kept.
   claim if succeeds {
     result.size == seen.own.size and every at in 0..result.size {

@@ -3,7 +3,7 @@ import ./network { Network, Node }
 import ./state { State, Values }
 
 pub type Neighborhood {
-  network: read Network,
+  pub readonly network: read Network,
   pub readonly node: Node,
   pub readonly own: List<Int>,  // The value of each variable.
   around: List<List<Int>>,      // For each variable, its value at each neighbor.
@@ -26,9 +26,22 @@ pub fn Neighborhood.new(network: Network, state: State, node: Node) -> Neighborh
 }
 
 pub Neighborhood is Values {
+  spec fn shows(self, node: Int) -> Bool { node == @node or @network.is_neighbor(@node, node) }
+
+  spec fn holds(self, variable: Size, node: Node, value: Int) -> Bool {
+    if node == @node { return @own.get(variable) == value }
+    variable < @around.size
+      and @node < @network.size()
+      and any at, neighbor in @network.neighbors(@node) {
+        neighbor == node and @around[variable].get(at) == value
+      }
+  }
+
   fn get(self, variable: Size, node: Node) -> Int {
     if node == @node { return @own[variable] }
 
+    // Every caller is proved to ask only for a node that's shown, so the panic is never reached.
+    prove @network.find_neighbor(@node, node) is not none
     at = @network.find_neighbor(@node, node)
       else panic("the reader refuses a rule that reads past its neighbors")
     @around[variable][at]
@@ -43,6 +56,7 @@ pub proof fn shows_the_state(
   variable: Size,
   other: Node,
 ) {
+  require other == node or network.is_neighbor(node, other)
   claim if Neighborhood(network, state, node) returns seen
       and seen.get(variable, other) returns value {
     value == state.columns[variable][other]

@@ -1,7 +1,7 @@
 // Reads the declarations in a rules file, for one network.
 import ./expression { Expression, Formula }
 import ./network { Network, Node }
-import ./reach { Bounds, Scope, never_further }
+import ./reach { Bounds, Scope, can_read, never_further }
 import ./reader { Meaning, Needs, Reader, Type, constant }
 import ./state { Domain, State, Values, Variable }
 import ./tokens { Mistake, Token }
@@ -27,14 +27,9 @@ pub type Program {
   definitions: List<Expression> = [],
   pub readonly scope: ProofOnly<Scope> = proof_only(Scope {}),
 }
-  claim @scope.variables == @variables, describes(@scope, @definitions)
+  claim @scope.variables == @variables, @scope.describes(@definitions)
   // No rule reaches past its node's neighbors.
   claim every rule in @rules { rule.is_local(@scope) }
-
-spec fn describes(scope: Scope, definitions: [Expression]) -> Bool {
-  scope.definitions.size == definitions.size
-    and every at, definition in definitions { scope.keeps(definition, scope.definitions[at]) }
-}
 
 pub spec fn Rule.is_local(self, scope: Scope) -> Bool {
   scope.reach(@condition.expression, []) <= 1
@@ -61,7 +56,10 @@ proof fn still_holds(program: Program, later: Scope) {
 }
 
 pub fn Program.value<V: Values>(self, formula: Formula, values: V, node: Node) -> Int {
-  formula.value(@definitions, @network, values, node)
+  proved require @scope.points_nearby(values, @network)
+  proved require can_read(values, @network, node, @scope.reach(formula.expression, []))
+
+  formula.value(@definitions, @network, values, node, @scope)
 }
 
 pub spec fn Program.allows(self, state: State) -> Bool { state.fits(@variables, @network) }

@@ -1,7 +1,8 @@
 // How far from its node an expression can read. Only proofs use this: the reader is proved never to
-// underestimate it.
+// underestimate it, and the evaluator never to read any further.
 import ./expression { Expression, Items }
-import ./state { Variable, no_node }
+import ./network { Network, Node }
+import ./state { Values, Variable, no_node }
 
 // Distances are in links, and this one stands for any that's beyond a node's neighbors.
 pub const far = 2
@@ -90,6 +91,38 @@ pub spec fn Scope.set_reach(self, set: Items, items: [Int]) -> Int {
 // Whether an expression that's inside no fold keeps to these bounds.
 pub spec fn Scope.keeps(self, expression: Expression, bounds: Bounds) -> Bool {
   @distance(expression, []) <= bounds.distance and @reach(expression, []) <= bounds.reach
+}
+
+pub spec fn Scope.describes(self, definitions: [Expression]) -> Bool {
+  @definitions.size == definitions.size
+    and every at, definition in definitions { @keeps(definition, @definitions[at]) }
+}
+
+// Whether `to` is at most this far from `from`, or is none.
+pub spec fn is_within(network: Network, from: Int, to: Int, distance: Int) -> Bool {
+  links_between(network, from, to) <= distance
+}
+
+pub spec fn links_between(network: Network, from: Int, to: Int) -> Int {
+  if to == from or to == no_node { 0 } else if network.is_neighbor(from, to) { 1 } else { far }
+}
+
+// Whether `values` has every node that's this near.
+pub spec fn can_read<V: Values>(values: V, network: Network, from: Int, distance: Int) -> Bool {
+  values.shows(from) and every node: Node {
+    if is_within(network, from, node, distance) { values.shows(node) }
+  }
+}
+
+// Whether each `neighbor` variable points to a neighbor of the node that has it, or to none.
+pub spec fn Scope.points_nearby<V: Values>(self, values: V, network: Network) -> Bool {
+  every at: Size, node: Node, value: Int {
+    if values.holds(at, node, value)
+        and at < @variables.size
+        and @variables[at].domain is :neighbor {
+      is_within(network, node, value, 1)
+    }
+  }
 }
 
 pub spec fn Scope.extends(self, earlier: Scope) -> Bool {

@@ -10,6 +10,7 @@ fn value_at(network: Network, node: Node, source: Str) -> Int {
     network,
     State { columns: [] },
     node,
+    reader.scope,
   )
 }
 

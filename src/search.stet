@@ -74,6 +74,8 @@ fn open(program: Program, take state: State, number: Size, edit visits: List<Vis
 // The nodes that can move, ending with the one whose move leaves the most nodes able to move. A
 // network with more left to do usually takes longer to recover.
 fn by_unrest(program: Program, now: Snapshot) -> List<Node> {
+  proved require now.is_of(program)
+
   var scratch = copy now.state, scored = List<(Int, Node)>()
   for node, found in now.moves {
     move = found else continue

@@ -18,9 +18,22 @@ pub data Variable { name: Text, domain: Domain }
 pub data State { columns: List<List<Int>> }
 
 // What an expression reads variables from.
-pub trait Values { get(self, variable: Size, node: Node) -> Int }
+pub trait Values {
+  spec shows(self, node: Int) -> Bool
+  spec holds(self, variable: Size, node: Node, value: Int) -> Bool
+
+  get(self, variable: Size, node: Node) -> Int
+    proved require @shows(node)
+    claim @holds(variable, node, result)
+}
 
 pub State is Values {
+  spec fn shows(self, _node: Int) -> Bool { true }
+
+  spec fn holds(self, variable: Size, node: Node, value: Int) -> Bool {
+    variable < @columns.size and @columns[variable].get(node) == value
+  }
+
   fn get(self, variable: Size, node: Node) -> Int { @columns[variable][node] }
 }
 
