@@ -38,14 +38,17 @@ pub Neighborhood is Values {
   }
 
   fn get(self, variable: Size, node: Node) -> Int {
-    if node == @node { return @own[variable] }
-
-    // Every caller is proved to ask only for a node that's shown, so the panic is never reached.
-    prove @network.find_neighbor(@node, node) is not none
-    at = @network.find_neighbor(@node, node)
-      else panic("the reader refuses a rule that reads past its neighbors")
-    @around[variable][at]
+    if node == @node { @own[variable] } else { @around[variable][@position(node)] }
   }
+}
+
+fn Neighborhood.position(self, neighbor: Node) -> Size {
+  proved require @network.is_neighbor(@node, neighbor)
+  claim never panics
+
+  found = @network.find_neighbor(@node, neighbor)
+  prove found is not none
+  found else panic("the reader refuses a rule that reads past its neighbors")
 }
 
 // Whatever a rule reads from a neighborhood is what the state held when that was made.
