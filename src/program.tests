@@ -134,3 +134,38 @@ test "definitions count towards the limit on nesting, and the deepest allowed ca
   expect program.value(program.rules[0].assignments[0].value, State { columns: [[7]] }, 0) == 7
   expect_mistake("{source} def deeper = ^-d999", "this is nested too deeply")
 }
+
+test "a near read is accepted and a far one refused, in each part of a rule" {
+  rule = each(
+    "@ == 0 -> x := 0",
+    "false and not @ == 0 -> x := 0",
+    "true -> p := none, x := @",
+    "any(m in neighbors where @ == 0: true) -> x := 0",
+    "true -> x := count(k in @..3: true)",
+    "true -> x := count(k in 0..@: true)",
+    "true -> x := sum(k in 1..0: @)",
+    "true -> x := if true then 0 else min(0, abs(-@))",
+    "any(m in (if @ == 0 then self else p).children: true) -> x := 0",
+  )
+  (near, far) = each(
+    ("parent.x", "parent.parent.x"),
+    ("p.degree", "p.parent.degree"),
+    ("self.above", "parent.above"),
+    ("sum(n in children: n.x)", "sum(n in parent.children: n.x)"),
+    ("sum(n in children: n.id)", "sum(n in children: n.p.id)"),
+    ("first(n in children: true).x", "first(n in children: true).below"),
+    (
+      "sum(n in children: count(c in n.children: true))",
+      "sum(n in children: sum(c in n.children: c.x))",
+    ),
+  )
+  source = """
+    var x: 0..3  var p: neighbor
+    def above = parent.x  def below = sum(n in children: n.x)
+    rule r: {rule}
+    healthy: true
+    """
+  expect parse(source.replace("@", near), tree(7, 2)) succeeds
+  expect parse(source.replace("@", far), tree(7, 2)) fails Mistake { message, .. }
+    and message.starts_with("a rule may read only")
+}
