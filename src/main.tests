@@ -224,3 +224,14 @@ test "a byte-order mark is ignored" with scenarios {
     expect run_command("marked --graph pair").exit_code == 0
   })
 }
+
+test "a seed still gives the run that the README shows" with scenarios {
+  with_tool(() => {
+    expect run_command("token --ring 6 --seed 3").stdout.lines()[4..8] == [
+      "   0   4   4  (1) [3] (2)  2   unhealthy  copy",
+      "   1   4   4  (1)  1  [2]  2   unhealthy  copy",
+      "   2   4   4  (1)  1   1  [2]  unhealthy  copy",
+      "   3   4   4  [1]  1   1   1   healthy    copy",
+    ]
+  })
+}

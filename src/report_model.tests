@@ -303,3 +303,45 @@ test "the made-up cases cover each kind of report" with scenarios {
     expect phrases.filter(phrase => reports.count(report => report.contains(phrase)) < 2) == []
   })
 }
+
+// The rows that sum up the runs with the seeds 0, 1 and so on.
+fn Case.summary(self, walks: [Walk]) -> List<Text> {
+  recoveries = walks.map(walk => walk.healthy_since(walk.last()).map(step => walk.moves(0, step)))
+  moves = recoveries.filter_map(found => found).sorted()
+  var rows: List<Text> = ["{moves.size} recovered"]
+  if moves.last() is some(most) and recoveries.find(most) is some(seed) {
+    median = moves[moves.size.ceil_div(2) - 1]
+    rows[0].add(" in {moves[0]} to {most.with_noun("move")}, median {median}")
+    rows[0].add(", slowest with --seed {seed}")
+  }
+
+  failures = walks.map(walk => if walk.health[walk.last()] {
+    none
+  } else {
+    @reason_to_end(walk, walk.last())
+  })
+
+  rows + [
+    trouble_row("relapsed", walks.map(walk => not walk.relapses().is_empty())),
+    trouble_row("went round an unhealthy cycle", walks.map(walk => walk.cycle() is not none)),
+    trouble_row("got stuck", failures.map(reason => reason == :rest)),
+    trouble_row("reached the step limit", failures.map(reason => reason == :limit)),
+  ]
+}
+
+fn trouble_row(label: Str, has_it: [Bool]) -> Text {
+  seed = has_it.find(true) else return "0 {label}"
+  "{has_it.count(has => has)} {label} first with --seed {seed}"
+}
+
+test "trials sum up the runs that the model has checked" (seed: u32, scheduler: Scheduler)
+    with scenarios {
+  scenarios.run(main.main, autostart: false, () => {
+    case = make_case(seed, scheduler)
+    walks = List.filled_by(4, trial => case.check(u32(trial)).0)
+    result = run_command("{case.install()} {case.options()} --trials 4 --seed 0")
+    expect result.stdout.lines()[2..].map(row => row.words().list().join(" "))
+      == case.summary(walks)
+    expect result.exit_code == if walks.all(walk => walk.is_good()) { 0 } else { 1 }
+  })
+}

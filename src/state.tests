@@ -48,3 +48,13 @@ test "a bad state is refused" {
     message,
   }
 }
+
+test "scrambling makes each value equally likely" {
+  var rng = random.new(1)
+  states = List.filled_by(6000, _ => scramble(one_of_each(), ring(3), edit rng))
+  for at, choices in [3, 2, 2, 3] {
+    for _, alike in states.group_by(state => state.columns[at][1]) {
+      expect (alike.size - 6000 / choices).abs() < 160  // That's about four standard deviations.
+    }
+  }
+}
