@@ -40,11 +40,23 @@ pub State is Values {
 pub type BadState { pub message: Text }
 
 pub fn Domain.allows(self, value: Int, neighbors: [Node]) -> Bool {
+  claim result == @has(value, neighbors)
+
   match self {
     :numbers(low, high) => low <= value <= high
     :truth => 0 <= value <= 1
     :choices(names) => 0 <= value < names.size
     :neighbor => value == no_node or neighbors.any(neighbor => neighbor == value)
+  }
+}
+
+// What a declaration means. Claims use this and not `allows`, so that a slip there can't hide.
+spec fn Domain.has(self, value: Int, neighbors: [Node]) -> Bool {
+  match self {
+    :numbers(low, high) => not (value < low or value > high)
+    :truth => value is 0 | 1
+    :choices(names) => names.get(value) is not none
+    :neighbor => value == no_node or any neighbor in neighbors { neighbor == value }
   }
 }
 
@@ -56,7 +68,7 @@ pub spec fn State.fits(self, variables: [Variable], network: Network) -> Bool {
 
 spec fn Domain.allows_column(self, column: [Int], network: Network) -> Bool {
   column.size == network.size()
-    and every node, value in column { @allows(value, network.neighbors(Node(node))) }
+    and every node, value in column { @has(value, network.neighbors(Node(node))) }
 }
 
 pub fn Domain.describe(self) -> Text {
@@ -91,7 +103,7 @@ fn Domain.read(self, word: Str) -> Int? {
 }
 
 fn Domain.pick(self, neighbors: [Node], edit rng: random.Rng) -> Int {
-  claim @allows(result, neighbors)
+  claim @has(result, neighbors)
 
   match self {
     :numbers(low, high) => rng.between(low, high)
