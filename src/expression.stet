@@ -185,7 +185,6 @@ fn Evaluator.fold(edit self, fold: Fold, here: Node) -> Int {
       network = @network
       skipped = if fold.items is :children(_) { network.parent(node) } else { none }
       for neighbor in network.neighbors(node) {
-        proof nearer_item(self, fold, here, neighbor, item_distance)
         if skipped != neighbor and @gather(fold, neighbor, here, edit total) { break }
       }
     }

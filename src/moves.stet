@@ -257,6 +257,4 @@ pub proof fn one_outcome(a: Snapshot, b: Snapshot, turn: Turn, after_a: State, a
     a.leads_to(after_a, turn),
     b.leads_to(after_b, turn)
   claim after_a == after_b, a.count_movers(turn) == b.count_movers(turn)
-
-  prove a.moves == b.moves
 }

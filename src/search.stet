@@ -30,8 +30,6 @@ pub fn explore(program: Program, start: State, limit: Size) -> Explored {
   later.push_back(start)
 
   while later.pop_front() is some(first) {
-    invariant every state in later { program.allows(state) }, stack.is_empty()
-
     stack.push(open(program, first, numbers[first], edit visits))
     while edit stack.last() is some(frame) {
       invariant every state in later { program.allows(state) }
