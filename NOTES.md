@@ -9,7 +9,7 @@
 1. A node reads only itself and its neighbors.
 2. A node fires only a rule whose condition holds, and changes only its own variables.
 3. Simultaneous moves all read the old state.
-4. A reported cycle returns to exactly the same state when it's replayed, and that state is unhealthy.
+4. A reported cycle returns to exactly the same state when it's replayed, and that state is unhealthy. The run had that state at both of the steps that the report names.
 5. The moves until recovery and the relapses in a report are those of the run, and a network that ends unhealthy is never called recovered.
 6. A variable never holds a value outside its declaration. A rule that would break this is reported, not wrapped or clamped.
 7. The same seed gives the same run.
@@ -26,5 +26,6 @@
 - `--replay` needs the same rules, network and constants as the report. It ignores the scheduler, the seed and the limits on steps, and refuses a turn in which no node can move.
 - A supplied graph's links go both ways, and it may be in several pieces. If it's a tree, it has `parent` and `children`, with node 0 as the root. Only `--ring` has `left` and `right`.
 - A rule may list a neighbor's neighbors and compare them with other nodes, but can't read anything from them.
+- Only a name that depends on its node may follow a dot. `n.K` is refused for a constant, and so is `n.d` for a `def` that never uses its own node.
 - A brief timeline shows the first and last 15 steps up to just after recovery, and those at the first relapse and at a cycle's ends. It's left out if the nodes would take more than 100 columns.
 - Numbers have 64 bits. An expression is refused if it has about 500 levels of parentheses, or 2,000 levels in all with the definitions that it uses.

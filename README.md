@@ -104,19 +104,38 @@ zero, an overflow, a read from `none`, and a `min`, `max` or `first` number with
 stop the run, and show the line and the state.
 
 ## What's proved, checked and tested
-**Proved,** for runs that don't stop with a mistake in the rules:
-- A node's move is the same in any two states that agree on that node and its neighbors.
-- A node's move comes from the first rule whose condition holds, and it has none only if no condition holds.
-  Variables that the rule doesn't set keep their values.
+The proofs are about runs that finish, and don't stop with a mistake in the rules. That a run never crashes,
+and stops with a mistake only if there's one, is only tested. `stet prove --list-claims` lists the claims.
+
+**Proved, of a move:**
+- A rule that's accepted never asks for a variable of a node beyond its neighbors. That covers every part of a rule
+  and the definitions that it uses, on every network.
+- A node's move, or the mistake that it meets, is the same in any two states that agree on that node and its neighbors.
+- The move comes from the first rule whose condition holds, and there's none only if no condition holds. Each variable
+  that the rule sets gets its expression's value in the old state, and the others are kept.
 - After a step, each node that moved has the values that it worked out from the old state, and every other node is unchanged.
-- Given which steps were healthy, the recovery is the start of the last healthy stretch, there's none if the
-  run ended unhealthy, and the relapses are exactly the steps from healthy to unhealthy.
+
+**Proved, of a run:**
+- Every variable is inside its declaration at the start, whether that's scrambled, given or replayed, at each later step,
+  and in each state that the unhelpful scheduler searches.
+- Each step moves one node, or under the simultaneous scheduler all that can move. A seed gives every scheduler the same start.
+  A replay takes just the turns that it's given. The reason that a run gives for ending is true.
+- The recovery is the start of the last healthy stretch, and the relapses are exactly the steps from healthy to unhealthy.
+- A run has a cycle to report exactly when an unhealthy state comes up twice, and it's the first one to close.
+  The two steps that the report names have the same state, and the cycle's turns and moves are the run's between them.
+  A replay that finishes those turns is back in that state.
+- The report's words give the moves that were really made until recovery, or in all if there was none, the number of relapses,
+  and a cycle's moves and steps. It never calls a network that ends unhealthy recovered.
 
 **Checked every time, as it runs:**
-- Each cycle is replayed before it's reported, and has to return to exactly the unhealthy state that it began in.
-- Each value that a rule assigns has to fit the variable's declaration.
+- Each cycle is replayed before it's reported.
+- The node that the unhelpful scheduler picks has to be able to move.
 
-**Only tested:** reading the rules and refusing far reads, the values of expressions and assignments, the networks, scrambling and seeds,
-the schedulers' choices, that no cycle in a run goes unnoticed, the unhelpful scheduler's "no order does worse",
-and all that's printed or read back by `--replay`. Whole runs, and the worst case that the search finds, are compared
-with a plain model on made-up algorithms.
+**Only tested:**
+- That the text of the rules means what this page says, including the values of expressions, and that a rule which
+  reads only nearby is accepted. Made-up rules are compared with a plain interpreter, on rings, trees and graphs.
+- That a network has the shape that was asked for, scrambling's odds, the schedulers' choices, and the unhelpful
+  scheduler's "no order does worse".
+- The options, the exit code, the timeline, the report's other lines, `--trials`, printing, and that `--replay` reads and
+  accepts a report. The command's timelines, reports and exit codes are compared with a plain model on made-up algorithms.
+  Those have pointers, every kind of network up to four nodes, and searches that finish or are cut short.
