@@ -20,6 +20,18 @@ expect_cycle() {
   "$PROGRAM" "$@" --replay - < report | grep -q 'ends in exactly the state that it began in'
 }
 
+# Expects this exit code and these words in the report, from a run that should take seconds.
+expect_soon() {
+  expected_code=$1
+  words=$2
+  shift 2
+  code=0
+  timeout 60 "$PROGRAM" "$@" --seed 1 > report || code=$?
+  [ "$code" != 124 ] || { echo "$*: still running after a minute"; exit 1; }
+  [ "$code" = "$expected_code" ]
+  grep -qF "$words" report
+}
+
 expect_cycle simultaneous coloring.rules --ring 100000
 expect_cycle simultaneous coloring.rules --tree 100000
 
@@ -31,3 +43,14 @@ grep -q 'Unhealthy cycle of 50,000 moves' report
 awk 'BEGIN { for (i = 1; i < 2000; i++) print i, i - 1 }' > line.graph
 "$PROGRAM" coloring.rules --graph line.graph --scheduler unhelpful --seed 1 > report
 grep -q '^Recovered after' report
+
+# These rules keep relapsing, and count too far for any search to find a cycle.
+cat > mutex.rules <<'RULES'
+var inside: bool
+var entries: 0..999999
+rule enter: not inside and not left.inside -> inside := true, entries := (entries + 1) % 1000000
+rule leave: inside -> inside := false
+healthy: not any(n in nodes: n.inside and n.left.inside)
+RULES
+
+expect_soon 1 'relapses, the first at step 3' mutex.rules --ring 3 --scheduler unhelpful
