@@ -4,7 +4,7 @@ import graph { Graph }
 import ./moves { Snapshot }
 import ./network { Node }
 import ./program { Program }
-import ./search { Explored, explore }
+import ./search { Explored, SearchLimit, explore }
 
 // What the search from the start of a run established.
 pub type Coverage =
@@ -12,13 +12,21 @@ pub type Coverage =
   | failure                  // It found a deadlock, an unhealthy cycle or a relapse.
   | cut_short(states: Size)  // It found none of those before its limit.
 
+// A whole run may search as many states as this many full searches, and a few more for each step.
+const full_searches = 10
+const states_per_step = 5
+
 pub type Adversary {
-  limit: Size,
+  limit: SearchLimit,
   planned: List<Node> = [],  // The next move is last.
+  steps: Int = 0,            // How often it has been asked for a move.
+  searched: Int = 0,         // The states in all of its searches.
   pub readonly coverage: Coverage? = none,
 }
+  // However the rules behave, searching adds only a little to each step of a long run.
+  claim @searched <= full_searches * @limit + states_per_step * @steps
 
-pub fn Adversary.new(limit: Size) -> Adversary { Adversary { limit } }
+pub fn Adversary.new(limit: SearchLimit) -> Adversary { Adversary { limit } }
 
 // Returns none if it knows of no way to reach another unhealthy state. A move that it returns has
 // to be made before the next call.
@@ -26,9 +34,15 @@ pub fn Adversary.next_move(edit self, program: Program, now: Snapshot) -> Node? 
   proved require now.is_of(program)
   claim if succeeds and result is some(node) { now.count_movers(:one(node)) > 0 }
 
+  // No search is left out of the count.
+  claim @steps == old @steps + 1, explore.calls.size <= 1
+  claim every explore returned found { @searched == old @searched + found.visits.size }
+
+  @steps += 1
   may_do_more = @coverage is none or (@coverage is not :slowest(_) and not now.is_healthy)
   if @planned.is_empty() and may_do_more {
     explored = explore(program, now.state, @limit)
+    @searched += explored.visits.size
     (path, coverage) = worst_path(explored)
     @planned = movers_along(explored, path).reversed()
     if @coverage is none { @coverage = coverage }

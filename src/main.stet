@@ -8,6 +8,7 @@ import ./program { Program }
 import ./report
 import ./run { Run, Scheduler, Settings }
 import ./script
+import ./search { SearchLimit }
 import ./state
 import ./timeline { Detail }
 import ./tokens { Mistake }
@@ -93,7 +94,7 @@ fn settings_for(options: Options, loaded: Program) -> Settings {
     scheduler: options.scheduler,
     max_steps: options.steps,
     watch: options.watch,
-    search: options.search.map(limit => Size(limit)),
+    search: options.search.map(limit => SearchLimit(limit)),
   }
 
   if options.start is some(text) {

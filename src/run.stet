@@ -6,7 +6,7 @@ import ./history { CannotMove, History, relapses, same_turns_agree }
 import ./moves { Snapshot, Turn }
 import ./program { Program }
 import ./script { Script }
-import ./search { default_limit }
+import ./search { SearchLimit, default_limit }
 import ./state { State, scramble }
 
 pub type Scheduler = single | simultaneous | unhelpful
@@ -16,7 +16,8 @@ pub data Settings {
   start: State? = none,  // If there's none, the network is scrambled.
   max_steps: Size,       // From this step on, an unhealthy state ends the run.
   watch: Size,           // This many steps after recovery end the run.
-  search: Size? = none,  // How many states the unhelpful scheduler may look at in one search.
+  // How many states the unhelpful scheduler may look at in one search.
+  search: SearchLimit? = none,
 }
 
 pub spec fn Settings.suit(self, program: Program) -> Bool {

@@ -16,13 +16,17 @@ pub data Visit {
 // It's complete if it has every state and move that the start can reach.
 pub data Explored { visits: List<Visit>, is_complete: Bool }
 
+// How many states a search may reach, including its start.
+pub type SearchLimit = Size where it >= 1
+
 // A state whose moves are being tried, from the last to the first.
 type Frame { number: Size, state: State, untried: List<Node> }
 
 // Stops at `limit` states. It goes depth first through unhealthy states and leaves healthy ones for
 // later, so that even a search that's cut short has followed one bad run a long way.
-pub fn explore(program: Program, start: State, limit: Size) -> Explored {
+pub fn explore(program: Program, start: State, limit: SearchLimit) -> Explored {
   proved require program.allows(start)
+  claim if succeeds { result.visits.size <= limit }
 
   var visits: List<Visit> = [Visit { is_healthy: is_healthy(program, start) }]
   var numbers = Map<State, Size>(), later = Deque<State>(), stack = List<Frame>()
@@ -94,7 +98,7 @@ fn by_unrest(program: Program, now: Snapshot) -> List<Node> {
 }
 
 // Keeps a search under a second. Ranking a state's moves reads each neighborhood once per member.
-pub fn default_limit(network: Network) -> Size {
+pub fn default_limit(network: Network) -> SearchLimit {
   var work = 0
   for node in 0..network.size() { work += (network.neighbors(node).size + 1).pow(2) }
   max(5_000_000 / work, 10)
