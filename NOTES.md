@@ -22,6 +22,7 @@
 - A rule that leaves every value as it was still counts as a move.
 - A mistake in a rule's assignments stops the run as soon as that rule could fire, even if its node isn't picked, or if only the unhelpful scheduler's search reached that state.
 - The unhelpful scheduler searches fewer states on larger or denser networks, unless `--search` gives a number. If that cuts a search short, it follows the worst moves that it found and searches again. When it knows of no more harm, it picks at random.
+- One run searches at most ten times that many states, and five more for each step. Once it has used those, its searches are shorter.
 - The watch doesn't end while the unhelpful scheduler knows a way to a relapse.
 - `--replay` needs the same rules, network and constants as the report. It ignores the scheduler, the seed and the limits on steps, and refuses a turn in which no node can move.
 - A supplied graph's links go both ways, and it may be in several pieces. If it's a tree, it has `parent` and `children`, with node 0 as the root. Only `--ring` has `left` and `right`.

@@ -41,7 +41,8 @@ pub fn Adversary.next_move(edit self, program: Program, now: Snapshot) -> Node? 
   @steps += 1
   may_do_more = @coverage is none or (@coverage is not :slowest(_) and not now.is_healthy)
   if @planned.is_empty() and may_do_more {
-    explored = explore(program, now.state, @limit)
+    allowance = full_searches * @limit + states_per_step * @steps - @searched
+    explored = explore(program, now.state, min(@limit, allowance))
     @searched += explored.visits.size
     (path, coverage) = worst_path(explored)
     @planned = movers_along(explored, path).reversed()
