@@ -54,3 +54,13 @@ healthy: not any(n in nodes: n.inside and n.left.inside)
 RULES
 
 expect_soon 1 'relapses, the first at step 3' mutex.rules --ring 3 --scheduler unhelpful
+
+# Few of these nodes move in any one step, so most of the network has nothing new to work out.
+cat > wave.rules <<'RULES'
+var x: 0..N
+rule spread: any(n in neighbors: n.x > x) -> x := max(n in neighbors: n.x)
+healthy: all(n in nodes: n.x == root.x)
+RULES
+
+expect_soon 0 'Recovered after' coloring.rules --ring 100000
+expect_soon 0 'Recovered after' wave.rules --ring 60000 --scheduler simultaneous
