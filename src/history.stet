@@ -1,5 +1,5 @@
 // The record of a run. Step 0 is the start, and each turn leads to the next step.
-import ./moves { Snapshot, Turn, moved, one_outcome }
+import ./moves { Snapshot, Turn, moved, next_move, one_outcome }
 import ./program { Program }
 import ./state { State }
 
@@ -57,6 +57,9 @@ pub fn History.advance(edit self, program: Program, turn: Turn) {
   }
 
   claim if fails { identical(self, old self) }
+
+  // A step costs nothing at a node that can't see any of its moves.
+  claim before next_move(_, _, node) { (old @now).sees_a_move(node, turn) }
 
   next = Snapshot(program, @now.after(turn))
   @moves.push(@moves[@turns.size] + @now.movers(turn).size)

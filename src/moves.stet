@@ -246,6 +246,14 @@ spec fn Snapshot.move_made(self, node: Int, turn: Turn) -> Move? {
   if turn is :one(picked) and picked != node { none } else { @moves.get(node) else none }
 }
 
+// Whether the node, or one of its neighbors, moves in this turn.
+pub spec fn Snapshot.sees_a_move(self, node: Node, turn: Turn) -> Bool {
+  any other in 0..@moves.size {
+    @move_made(other, turn) is not none
+      and (other == node or @program.network.is_neighbor(node, other))
+  }
+}
+
 pub spec fn Snapshot.count_movers(self, turn: Turn) -> Int {
   range_list(0, @moves.size).count(node => @move_made(node, turn) is not none)
 }
