@@ -94,12 +94,17 @@ pub fn Lookout.notice(edit self, program: Program, history: History) -> Sighting
   none
 }
 
+// No node's part of the sum waits for another's, which makes this quick on a large network.
 fn fingerprint(state: State) -> u64 {
   var hash: u64 = 0
   for column in state.columns {
+    var offset = hash, sum: u64 = 0
     for value in column {
-      hash = splitmix.mix(hash +% u64.wrap(value) +% splitmix.increment)
+      offset = offset +% splitmix.increment
+      sum = sum +% splitmix.mix(offset +% u64.wrap(value))
     }
+
+    hash = sum
   }
 
   hash

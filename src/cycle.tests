@@ -22,7 +22,7 @@ test "a cycle is noticed as soon as it closes, without the steps that led into i
   var history = History(rules, state_of([0, 0])), lookout = Lookout()
   for _ in 0..5 {
     expect lookout.notice(rules, history) is none
-    history.advance(rules, :everyone)
+    history = history.advanced(rules, :everyone)
   }
 
   Sighting { cycle, step } = lookout.notice(rules, history) else panic("step 5 repeats step 2")
@@ -32,7 +32,7 @@ test "a cycle is noticed as soon as it closes, without the steps that led into i
 test "two states with one fingerprint don't make a cycle" {
   rules = parse("var x: 0..9  rule r: x < 9 -> x := x + 1  healthy: false", ring(2))
   var history = History(rules, state_of([0, 0]))
-  history.advance(rules, :one(0))
+  history = history.advanced(rules, :one(0))
   var lookout = Lookout {
     seen: Map.of_pairs([(fingerprint(history.now.state), List.filled(1, Size(0)))]),
   }
@@ -63,7 +63,7 @@ test "a cycle doesn't start at another state that has its fingerprint" {
   for _ in 0..2 {
     expect fingerprint(history.now.state) == fingerprint(history.start)
     expect lookout.notice(rules, history) is none
-    history.advance(rules, :one(0))
+    history = history.advanced(rules, :one(0))
   }
 
   expect lookout.notice(rules, history)?.cycle.lap.step() == length

@@ -1,5 +1,5 @@
 // The record of a run. Step 0 is the start, and each turn leads to the next step.
-import ./moves { Snapshot, Turn, moved, next_move, one_outcome }
+import ./moves { Snapshot, Turn, next_move, one_outcome }
 import ./program { Program }
 import ./state { State }
 
@@ -49,30 +49,31 @@ pub fn History.new(program: Program, start: State) -> History {
 
 pub fn History.step(self) -> Size { @turns.size }
 
-pub fn History.advance(edit self, program: Program, turn: Turn) {
+pub fn History.advanced(take self, program: Program, turn: Turn) -> History {
   proved require @is_of(program), @now.count_movers(turn) > 0
-  claim @is_of(program), @start == old @start
   claim if succeeds {
-    @turns == old @turns + [turn] and @trail == old @trail + [@now]
+    result.is_of(program)
+      and result.start == old @start
+      and result.turns == old @turns + [turn]
+      and result.trail == old @trail + [result.now]
   }
-
-  claim if fails { identical(self, old self) }
 
   // A step costs nothing at a node that can't see any of its moves.
   claim before next_move(_, _, node) { (old @now).sees_a_move(node, turn) }
 
-  next = Snapshot(program, @now.after(turn))
   @moves.push(@moves[@turns.size] + @now.movers(turn).size)
+  @now = (take @now).after(program, turn)
   @turns.push(turn)
-  @health.push(next.is_healthy)
-  @trail = proof_only(@trail + [next])
-  @now = next
+  @health.push(@now.is_healthy)
+  @trail = proof_only(@trail + [@now])
 
   step = @turns.size
   if step - (@waypoints.last()?.step else 0) >= step / waypoint_spacing {
     if @waypoints.size == max_waypoints { _ = @waypoints.remove(0) }
     @waypoints.push(Waypoint { step, state: @now.state })
   }
+
+  self
 }
 
 pub data CannotMove { step: Size }
@@ -87,7 +88,7 @@ pub fn replay(program: Program, start: State, turns: [Turn]) -> History {
   var history = History(program, start)
   for step, turn in turns {
     if history.now.movers(turn).is_empty() { fail CannotMove { step } }
-    history.advance(program, turn)
+    history = history.advanced(program, turn)
   }
 
   history
@@ -99,17 +100,16 @@ pub fn History.state_at(self, program: Program, step: Size) -> State {
   claim if succeeds { step < @trail.size and result == @trail[step].state }
 
   nearest = @waypoints.last_where(kept => kept.step <= step)
-  var state = nearest?.state else @start
+  var then = Snapshot(program, nearest?.state else @start)
   for done in (nearest?.step else 0)..step {
-    invariant done < @trail.size and state == @trail[done].state
+    invariant done < @trail.size and then.is_of(program) and then.state == @trail[done].state
 
-    turn = @turns[done]
-    state = moved(program, state, turn)
-    prove @trail[done].leads_to(state, turn) by { unfold moved }
-    proof one_outcome(@trail[done], @trail[done], turn, state, @trail[done + 1].state)
+    spec before = then
+    then = then.after(program, @turns[done])
+    proof one_outcome(before, @trail[done], @turns[done], then.state, @trail[done + 1].state)
   }
 
-  state
+  then.state
 }
 
 // Each node that moved in one of the first `steps` steps counts once for that step.
@@ -190,7 +190,7 @@ pub fn History.each_step<E>(self, program: Program, visit: fn(Size, Snapshot) fa
   var now = Snapshot(program, @start)
   for step, turn in @turns {
     visit(step, now)
-    now = Snapshot(program, now.after(turn))
+    now = now.after(program, turn)
   }
 
   visit(@step(), now)

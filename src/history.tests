@@ -3,10 +3,10 @@ import ./samples { state_of, token_ring }
 test "each node that fires counts as a move" {
   ring = token_ring(4, 5)
   var history = History(ring, state_of([0, 1, 2, 2]))
-  history.advance(ring, :everyone)
+  history = history.advanced(ring, :everyone)
   expect history.now.state == state_of([0, 0, 1, 2])
-  history.advance(ring, :one(3))
-  history.advance(ring, :everyone)
+  history = history.advanced(ring, :one(3))
+  history = history.advanced(ring, :everyone)
   expect history.moves == [0, 2, 3, 4] and history.health == [false, false, true, true]
   expect history.step() == 3 and history.start == state_of([0, 1, 2, 2])
 }
@@ -32,7 +32,7 @@ test "any earlier state can be worked out again" {
   ring = token_ring(5, 7)
   var history = History(ring, state_of([0, 3, 1, 4, 2])), states: List<State> = [history.start]
   for step in 0..60 {
-    history.advance(
+    history = history.advanced(
       ring,
       if step % 3 == 0 { :everyone } else { :one(history.now.movers(:everyone)[0]) },
     )

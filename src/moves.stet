@@ -48,12 +48,11 @@ pub fn next_move(program: Program, state: State, node: Node) -> Move? {
   }
 }
 
-// The state after a turn that moves some node. It works out only the moves that the turn needs.
-pub fn moved(program: Program, take state: State, turn: Turn) -> State {
+// The state after one node moves.
+pub fn moved(program: Program, take state: State, node: Node) -> State {
   proved require program.allows(state)
   claim if succeeds { program.allows(result) }
 
-  :one(node) = turn else return Snapshot(program, state).after(turn)
   move = next_move(program, state, node) else panic("the caller knows that the node can move")
   state.set_node(node, move.values)
   state
@@ -180,9 +179,14 @@ pub type Snapshot {
   }
   // The health and every move were worked out from this one state.
   claim is_healthy(@program, @state) returns found and found == @is_healthy
-  claim every node, move in @moves {
-    next_move(@program, @state, Node(node)) returns found and found == move
-  }
+  claim every node, move in @moves { is_next_move(@program, @state, Node(node), move) }
+
+spec fn is_next_move(program: Program, state: State, node: Node, move: Move?) -> Bool {
+  program.allows(state)
+    and next_move(program, state, node) returns _
+    and next_move(program, state, node) returns found
+    and found == move
+}
 
 pub spec fn Snapshot.is_of(self, program: Program) -> Bool { identical(@program, program) }
 
@@ -206,26 +210,111 @@ pub fn Snapshot.movers(self, turn: Turn) -> List<Node> {
     .filter(node => @moves[node] is not none and turn.includes(Node(node)))
   claim result.size == @count_movers(turn)
 
+  if turn is :one(node) {
+    proof moves_alone(self, node, @moves.size)
+    return if node < @moves.size and @can_move(node) { [node] } else { [] }
+  }
+
   var movers = List<Node>()
   for node, move in @moves {
-    if move is not none and turn.includes(node) { movers.push(node) }
+    if move is not none { movers.push(node) }
   }
 
   movers
 }
 
+proof fn moves_alone(now: Snapshot, picked: Node, size: Int) {
+  require 0 <= size <= now.moves.size
+  decreases size
+
+  spec turn = Turn.one(picked)
+  spec is_in = picked < size and now.moves[picked] is not none
+  claim range_list(0, size)
+      .filter(node => now.moves[node] is not none and turn.includes(Node(node)))
+    == if is_in { [picked] } else { [] }
+  claim range_list(0, size).count(node => now.move_made(node, turn) is not none) == Int(is_in)
+
+  if size > 0 { moves_alone(now, picked, size - 1) }
+}
+
 pub fn Turn.includes(self, node: Node) -> Bool { self is :everyone or self == :one(node) }
 
-// Returns the state after the turn. Every move was worked out before any is applied.
-pub fn Snapshot.after(self, turn: Turn) -> State {
-  claim @leads_to(result, turn), @program.allows(result)
-
-  var state = copy @state
-  for node, found in @moves {
-    if found is some(move) and turn.includes(node) { state.set_node(node, move.values) }
+// Takes the turn. Every move was worked out before any is applied, and only a node that can see
+// one of them has to work out its next move again.
+pub fn Snapshot.after(take self, program: Program, turn: Turn) -> Snapshot {
+  proved require @is_of(program)
+  claim if succeeds {
+    result.is_of(program) and (old self).leads_to(result.state, turn)
   }
 
-  state
+  claim before next_move(_, _, node) { (old self).sees_a_move(node, turn) }
+
+  spec before = self
+  movers = @movers(turn)
+  var state = take @state, moves = take @moves
+  for at, node in movers {
+    invariant before.has_moved(state, movers[..at])
+
+    move = moves[node] else panic("a mover has a move")
+    state.set_node(node, move.values)
+  }
+
+  prove before.leads_to(state, turn)
+  prove program.allows(state)
+  stirred = program.network.around(movers)
+  prove every node: Node { stirred.has(node) == before.sees_a_move(node, turn) }
+  prove every node, move in moves {
+    stirred.has(Node(node)) or is_next_move(program, state, Node(node), move)
+  } by {
+    if not stirred.has(Node(node)) { keeps_its_move(before, state, turn, Node(node)) }
+  }
+
+  for at, node in stirred {
+    invariant moves.size == program.network.size()
+    invariant every other, found in moves {
+      if found is some(move) { move.fits(program, Node(other)) }
+    }
+
+    invariant every other, move in moves {
+      stirred[at..].has(Node(other)) or is_next_move(program, state, Node(other), move)
+    }
+
+    moves[node] = next_move(program, state, node)
+  }
+
+  Snapshot { is_healthy: is_healthy(program, state), state, moves, program: proof_only(program) }
+}
+
+// Whether, in `next`, these nodes have made their moves, and every other is unchanged.
+spec fn Snapshot.has_moved(self, next: State, nodes: [Node]) -> Bool {
+  next.columns.size == @state.columns.size and every variable, column in @state.columns {
+    next.columns[variable].size == column.size and every node, before in column {
+      if nodes.has(Node(node)) and @moves.get(node) is some(some(move)) {
+        move.values.get(variable) == next.columns[variable][node]
+      } else {
+        next.columns[variable][node] == before
+      }
+    }
+  }
+}
+
+proof fn keeps_its_move(before: Snapshot, next: State, turn: Turn, node: Node) {
+  require before.leads_to(next, turn), before.program.allows(next)
+  require node < before.moves.size, not before.sees_a_move(node, turn)
+  claim is_next_move(before.program, next, node, before.moves[node])
+
+  program = before.program
+  prove next_move(program, before.state, node) returns _
+  prove Neighborhood(program.network, before.state, node) returns _
+  prove Neighborhood(program.network, next, node) returns _
+  prove identical(
+    Neighborhood(program.network, before.state, node),
+    Neighborhood(program.network, next, node),
+  )
+  prove decide(program, Neighborhood(program.network, before.state, node)) returns _
+  prove decide(program, Neighborhood(program.network, next, node)) returns _
+  prove next_move(program, next, node) returns _
+  only_neighbors_matter(program, before.state, next, node)
 }
 
 // Whether, in `next`, each mover holds the values of the move that it worked out from this state,

@@ -10,6 +10,10 @@ pub type Neighborhood {
 }
 
 pub fn Neighborhood.new(network: Network, state: State, node: Node) -> Neighborhood {
+  require node < network.size(), state.columns.all(column => column.size == network.size())
+  claim never panics
+  claim terminates
+
   claim result.node == node and identical(result.network, network)
   claim result.own.size == state.columns.size and result.around.size == state.columns.size
   claim every variable, column in state.columns {
@@ -59,6 +63,7 @@ pub proof fn shows_the_state(
   variable: Size,
   other: Node,
 ) {
+  require node < network.size(), every column in state.columns { column.size == network.size() }
   require other == node or network.is_neighbor(node, other)
   claim if Neighborhood(network, state, node) returns seen
       and seen.get(variable, other) returns value {

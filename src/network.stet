@@ -48,6 +48,27 @@ pub fn Network.find_neighbor(self, node: Node, other: Node) -> Size? {
   if neighbors.get(at) == other { at } else { none }
 }
 
+// These nodes and their neighbors, in order and without repeats.
+pub fn Network.around(self, nodes: [Node]) -> List<Node> {
+  claim every node: Node {
+    result.has(node) == any center in nodes { center == node or @is_neighbor(center, node) }
+  }
+
+  var found = copy nodes
+  for at, next in nodes {
+    invariant every node: Node {
+      found.has(node)
+        == (nodes.has(node) or any center in nodes[..at] { @is_neighbor(center, node) })
+    }
+
+    found.extend(@neighbors(next))
+  }
+
+  found.sort()
+  found.dedup()
+  found
+}
+
 pub fn Network.is_ring(self) -> Bool { @shape is :ring }
 
 pub fn Network.is_tree(self) -> Bool { @shape is :tree(_) }

@@ -14,6 +14,10 @@ test "a tree fills each level from the left" {
   expect tree(1, 2).describe() == "a tree of 1 node"
 }
 
+test "the nodes around some nodes are listed once each, in order" {
+  expect ring(8).around([0, 2]) == [0, 1, 2, 3, 7] and ring(8).around([]) == []
+}
+
 test "a graph may have comments, repeated links and lone nodes" {
   network = parse("# a triangle\n0 1 2\r\n\n2\t1 0  # again\n3\n")
   expect network.links == [[1, 2], [0, 2], [0, 1], []]

@@ -88,8 +88,8 @@ fn Progress.advanced(take self, program: Program, turn: Turn) -> Progress {
     found.end() == result.history.step()
   }
 
-  var history = take @history, lookout = take @lookout, sighting = take @sighting
-  history.advance(program, turn)
+  var lookout = take @lookout, sighting = take @sighting
+  history = (take @history).advanced(program, turn)
   if sighting is none { sighting = lookout.notice(program, history) }
   Progress { history, lookout, sighting }
 }

@@ -45,7 +45,7 @@ pub fn explore(program: Program, start: State, limit: SearchLimit) -> Explored {
       }
 
       from = frame.number
-      next = moved(program, frame.state, :one(node))
+      next = moved(program, frame.state, node)
       to = numbers.get(next) else visits.size
       if to == limit { return Explored { visits, is_complete: false } }
       visits[from].successors.push(to)

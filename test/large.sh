@@ -59,8 +59,8 @@ expect_soon 1 'relapses, the first at step 3' mutex.rules --ring 3 --scheduler u
 cat > wave.rules <<'RULES'
 var x: 0..N
 rule spread: any(n in neighbors: n.x > x) -> x := max(n in neighbors: n.x)
-healthy: all(n in nodes: n.x == root.x)
+healthy: false
 RULES
 
 expect_soon 0 'Recovered after' coloring.rules --ring 100000
-expect_soon 0 'Recovered after' wave.rules --ring 60000 --scheduler simultaneous
+expect_soon 1 'Stuck after 602,268 moves in 30,000 steps' wave.rules --ring 60000 --scheduler simultaneous
