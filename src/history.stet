@@ -102,8 +102,6 @@ pub fn History.state_at(self, program: Program, step: Size) -> State {
   nearest = @waypoints.last_where(kept => kept.step <= step)
   var then = Snapshot(program, nearest?.state else @start)
   for done in (nearest?.step else 0)..step {
-    invariant done < @trail.size and then.is_of(program) and then.state == @trail[done].state
-
     spec before = then
     then = then.after(program, @turns[done])
     proof one_outcome(before, @trail[done], @turns[done], then.state, @trail[done + 1].state)

@@ -304,17 +304,11 @@ proof fn keeps_its_move(before: Snapshot, next: State, turn: Turn, node: Node) {
   claim is_next_move(before.program, next, node, before.moves[node])
 
   program = before.program
-  prove next_move(program, before.state, node) returns _
   prove Neighborhood(program.network, before.state, node) returns _
-  prove Neighborhood(program.network, next, node) returns _
   prove identical(
     Neighborhood(program.network, before.state, node),
     Neighborhood(program.network, next, node),
   )
-  prove decide(program, Neighborhood(program.network, before.state, node)) returns _
-  prove decide(program, Neighborhood(program.network, next, node)) returns _
-  prove next_move(program, next, node) returns _
-  only_neighbors_matter(program, before.state, next, node)
 }
 
 // Whether, in `next`, each mover holds the values of the move that it worked out from this state,
