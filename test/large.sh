@@ -64,3 +64,13 @@ RULES
 
 expect_soon 0 'Recovered after' coloring.rules --ring 100000
 expect_soon 1 'Stuck after 602,268 moves in 30,000 steps' wave.rules --ring 60000 --scheduler simultaneous
+
+# Nor is there much that's new in each state that the unhelpful scheduler searches.
+cat > hops.rules <<'RULES'
+var hops: 0..N
+def right_hops = if id == 0 then 0 else min(min(n in neighbors: n.hops) + 1, N)
+rule repair: hops != right_hops -> hops := right_hops
+healthy: all(n in nodes: n.hops == n.right_hops)
+RULES
+
+expect_soon 1 'Not recovered after 100,000 moves' hops.rules --tree 2000 --scheduler unhelpful
