@@ -1,6 +1,10 @@
+import random
+import ./moves { Snapshot }
 import ./network { ring, tree }
 import ./program { parse }
 import ./samples { state_of, token_ring }
+import ./shapes { make_shape }
+import ./state { scramble }
 
 fn countdown() -> Program {
   parse("var x: 0..9  rule down: x > 0 -> x := x - 1  healthy: all(n in nodes: n.x < 2)", ring(2))
@@ -25,8 +29,31 @@ test "a search that stops at its limit says so, and takes no state for a deadloc
 test "the move that keeps the most tokens is tried first" {
   // Node 1's token would merge with node 2's, while node 2's would move on to node 3.
   rules = token_ring(5, 6)
-  expect by_unrest(rules, Snapshot(rules, state_of([0, 1, 2, 2, 2]))) == [1, 2]
-  expect by_unrest(rules, Snapshot(rules, state_of([0, 1, 1, 2, 3]))).first() == 3
+  expect by_unrest(gains_in(rules, state_of([0, 1, 2, 2, 2]))) == [1, 2]
+  expect by_unrest(gains_in(rules, state_of([0, 1, 1, 2, 3]))).first() == 3
+}
+
+test "gains that are carried from move to move are those of the whole network" (seed: u32) {
+  var rng = random.new(seed)
+  source = """
+    var x: 0..2
+    def wanted = (1 + sum(n in neighbors: n.x)) % 3
+    rule r: x != wanted -> x := wanted
+    healthy: false
+    """
+  rules = parse(source, make_shape(12, edit rng).network())
+  var state = scramble(rules.variables, rules.network, edit rng), gains = gains_in(rules, state)
+  for _ in 0..8 {
+    able = Snapshot(rules, state).movers(:everyone)
+    expect gains == List.filled_by(rules.network.size(), node => {
+      if not able.has(node) { return none }
+      Snapshot(rules, moved(rules, state, node)).movers(:everyone).size - able.size
+    })
+
+    mover = rng.choice(able) else return
+    state = moved(rules, state, mover)
+    gains = gains_after(rules, state, gains, mover)
+  }
 }
 
 test "larger and denser networks are searched less far" {
