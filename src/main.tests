@@ -66,6 +66,18 @@ test "the seed that's printed repeats the run" with scenarios {
   })
 }
 
+// Only some starts lead these rules to a value outside its declaration.
+const overflow = "var x: 0..4  rule up: x == left.x -> x := x + 1  healthy: true"
+
+test "a mistake in one of the trials names that trial's seed" with scenarios {
+  with_tool(() => {
+    write_file("overflow", overflow)
+    expect run_command("overflow --ring 3 --seed 1").exit_code == 0
+    expect run_command("overflow --ring 3 --seed 1 --trials 50").stderr.lines().last()
+      == "To repeat this run, use --seed 6."
+  })
+}
+
 test "bad input is refused with 2" with scenarios {
   with_tool(() => {
     write_file("gap", "0 2")
