@@ -78,6 +78,26 @@ test "a mistake in one of the trials names that trial's seed" with scenarios {
   })
 }
 
+test "whatever comes of a run, what it prints is enough to repeat it" (
+  scheduler: run.Scheduler,
+  has_trials: Bool,
+  is_health_at_fault: Bool,
+) with scenarios {
+  with_tool(() => {
+    write_file(
+      "rules",
+      if is_health_at_fault { countdown + "healthy: 9 / (root.x - 6) < 0" } else { overflow },
+    )
+    arguments = "rules --ring 3 --scheduler {scheduler.name} --watch 5 --search 20"
+    trials = if has_trials { "--trials 3" } else { "" }
+    first = run_command("{arguments} {trials}")
+    after = (first.stdout + first.stderr).cut_text("seed ").1 else panic("no seed was printed")
+    seed = after.lines()[0].trim_suffix(".")
+    expect run_command("{arguments} {trials} --seed {seed}") == first
+    if first.exit_code == 2 { expect run_command("{arguments} --seed {seed}") == first }
+  })
+}
+
 test "bad input is refused with 2" with scenarios {
   with_tool(() => {
     write_file("gap", "0 2")
