@@ -101,7 +101,7 @@ and may be followed by `where CONDITION`.
 A rule that could read past its node's neighbors, as `left.left.x`, `root.x` and `nodes` do, is refused
 before anything runs, even if it does so through a `def`. A value outside a variable's declaration, a division by
 zero, an overflow, a read from `none`, and a `min`, `max` or `first` number with nothing to choose from
-stop the run, and show the line and the state.
+stop the run, and show the line, the state and the run's seed.
 
 ## What's proved, checked and tested
 The proofs are about runs that finish, and don't stop with a mistake in the rules. That a run never crashes,

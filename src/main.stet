@@ -6,7 +6,7 @@ import ./moves { Fault }
 import ./network { Network }
 import ./program { Program }
 import ./report
-import ./run { Run, Scheduler, Settings }
+import ./run { Halt, Run, Scheduler, Settings }
 import ./script
 import ./search { SearchLimit }
 import ./state
@@ -139,7 +139,7 @@ fn perform(options: Options, loaded: Program, print: fn([u8]) fails io.Error) ->
     return summary.is_good()
   }
 
-  result = run.run(loaded, settings, seed)
+  result = run.run_or_halt(loaded, settings, seed)
   print("{heading}, seed {seed}\n\n")
   timeline.write(loaded, result, options.timeline, print)
   print(report.findings(loaded, result))
@@ -150,8 +150,13 @@ fn load_and_perform(options: Options) -> Bool {
   source = read(options.rules)
   loaded = load_program(options, source)
   var is_good = false
-  io.with_stdout(print => is_good = perform(options, loaded, print)) catch Fault(fault) {
-    fail Refusal { message: report.fault(loaded, fault, options.rules.text(), source) }
+  io.with_stdout(print => is_good = perform(options, loaded, print)) catch failure {
+    name = options.rules.text()
+    match failure {
+      Halt(halt) => fail Refusal { message: report.halt(loaded, halt, name, source) }
+      Fault(fault) => fail Refusal { message: report.fault(loaded, fault, name, source) }
+      else => fail failure
+    }
   }
 
   is_good

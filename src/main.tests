@@ -113,9 +113,9 @@ test "bad input is refused with 2" with scenarios {
       ("token --ring 3 --start x=1", "settle: --start: x has 1 value, for a ring of 3 nodes"),
       ("token --ring 3 --set K=0", "token:7:8: 0..-1 has no values\n  var x: 0..K-1\n         ^"),
       (
-        "up --ring 2 --start x=0,1",
+        "up --ring 2 --start x=0,1 --seed 7",
         "up:2:23: x must be in 0..1, but this is 2\n  rule up: true -> x := x + 1\n"
-          + "                        ^\nat node 1, in the state x=0,1",
+          + "                        ^\nat node 1, in the state x=0,1\nTo repeat this run, use --seed 7.",
       ),
     ] {
       expect run_command(arguments) == CommandResult { exit_code: 2, stderr: "{message}\n" }

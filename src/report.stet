@@ -4,7 +4,7 @@ import ./cycle { Sighting }
 import ./history { History, counts_every_move, recovery, relapses }
 import ./moves { Fault }
 import ./program { Program }
-import ./run { Run }
+import ./run { Halt, Run }
 import ./script { Script }
 
 // Such as "a ring of 5 nodes, K=6".
@@ -196,4 +196,8 @@ fn counted(count: Int, noun: Str) -> Text {
 pub fn fault(program: Program, fault: Fault, file_name: Str, source: Str) -> Text {
   place = if fault.node is some(node) { "at node {node}, in" } else { "in" }
   "{fault.mistake.show(file_name, source)}\n{place} the state {fault.state.show(program.variables)}"
+}
+
+pub fn halt(program: Program, halt: Halt, file_name: Str, source: Str) -> Text {
+  "{fault(program, halt.fault, file_name, source)}\nTo repeat this run, use --seed {halt.seed}."
 }

@@ -3,7 +3,7 @@ import random
 import ./adversary { Adversary, Coverage }
 import ./cycle { Lookout, Sighting }
 import ./history { CannotMove, History, relapses, same_turns_agree }
-import ./moves { Snapshot, Turn }
+import ./moves { Fault, Snapshot, Turn }
 import ./program { Program }
 import ./script { Script }
 import ./search { SearchLimit, default_limit }
@@ -163,6 +163,16 @@ pub fn run(program: Program, settings: Settings, seed: u32) -> Run {
 
     progress = progress.advanced(program, turn)
   }
+}
+
+// A fault, and the seed of the run that met it.
+pub data Halt { fault: Fault, seed: u32 }
+
+// Like `run`, but a fault keeps its seed, so that the user can repeat the run.
+pub fn run_or_halt(program: Program, settings: Settings, seed: u32) -> Run {
+  proved require settings.suit(program)
+
+  run(program, settings, seed) catch fault { fail Halt { fault, seed } }
 }
 
 pub fn follow(program: Program, script: Script) -> Run {

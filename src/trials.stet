@@ -2,7 +2,7 @@
 import unicode
 import ./history { recovery, relapses }
 import ./program { Program }
-import ./run { Run, Settings, run }
+import ./run { Run, Settings, run_or_halt }
 
 // A run may have several of these.
 table Trouble  | label: Str {
@@ -33,7 +33,7 @@ pub fn run_trials(program: Program, settings: Settings, first_seed: u32, count: 
   var summary = Summary {}
   for trial in 0..count {
     seed = first_seed +% u32(trial)  // After the last seed comes 0.
-    result = run(program, settings, seed)
+    result = run_or_halt(program, settings, seed)
     if recovery(result.history.health) is some(step) {
       summary.recoveries.push(Recovery { moves: result.history.moves[step], seed })
     }

@@ -1,6 +1,6 @@
 import ./network { ring }
 import ./program { parse }
-import ./run { Scheduler }
+import ./run { Scheduler, run }
 import ./samples { coloring }
 
 fn briefly(scheduler: Scheduler) -> Settings { Settings { scheduler, max_steps: 3, watch: 3 } }
