@@ -267,3 +267,13 @@ test "a seed still gives the run that the README shows" with scenarios {
     ]
   })
 }
+
+test "a graph's lines may end with just a carriage return" with scenarios {
+  with_tool(() => {
+    write_file("line", "0 1\r1 2\r2 3\r")
+    expect_report("coloring --graph line --start color=0,1,0,1", 0, [
+      "Healthy from the start, and stayed healthy until no node could move.",
+      "No relapses.",
+    ])
+  })
+}
