@@ -277,3 +277,33 @@ test "a graph's lines may end with just a carriage return" with scenarios {
     ])
   })
 }
+
+type LineEnd = lf | cr_lf | cr
+
+test "no file's meaning depends on how its lines end" (
+  rules: LineEnd,
+  graph: LineEnd,
+  turns: LineEnd,
+) with scenarios {
+  with_tool(() => {
+    arguments = "rules --graph graph --replay turns"
+    write_lines(:lf, :lf, :lf)
+    plain = run_command(arguments)
+    write_lines(rules, graph, turns)
+    expect plain.exit_code == 0 and run_command(arguments) == plain
+  })
+}
+
+fn write_lines(rules: LineEnd, graph: LineEnd, turns: LineEnd) {
+  write_file("rules", rules.applied_to(coloring_text()))
+  write_file("graph", graph.applied_to("0 1\n1 2  # A line of four.\n\n2 3\n"))
+  write_file("turns", turns.applied_to("state: color=0,0,0,0\nturns: 1 3\n"))
+}
+
+fn LineEnd.applied_to(self, text: Str) -> Text {
+  text.replace("\n", match self {
+    :lf => "\n"
+    :cr_lf => "\r\n"
+    :cr => "\r"
+  })
+}
