@@ -26,6 +26,7 @@
 - The watch doesn't end while the unhelpful scheduler knows a way to a relapse.
 - `--replay` needs the same rules, network and constants as the report. It ignores the scheduler, the seed and the limits on steps, and refuses a turn in which no node can move.
 - A supplied graph's links go both ways, and it may be in several pieces. If it's a tree, it has `parent` and `children`, with node 0 as the root. Only `--ring` has `left` and `right`.
+- In any file, a line may end with LF, CR LF or CR.
 - A rule may list a neighbor's neighbors and compare them with other nodes, but can't read anything from them.
 - Only a name that depends on its node may follow a dot. `n.K` is refused for a constant, and so is `n.d` for a `def` that never uses its own node.
 - A brief timeline shows the first and last 15 steps up to just after recovery, and those at the first relapse and at a cycle's ends. It's left out if the nodes would take more than 100 columns.

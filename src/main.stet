@@ -58,7 +58,12 @@ fn refuse(message: Str) -> Refusal { Refusal { message: "settle: {message}" } }
 
 fn read(file: cli.File) -> Text {
   text = io.read_text(file.path()) catch e { fail refuse("{e}") }
-  text.trim_prefix("\u{feff}")  // Some editors begin a file with this byte-order mark.
+  plain(text)
+}
+
+// Some editors begin a file with a byte-order mark, or end its lines with CR LF or CR.
+fn plain(text: Str) -> Text {
+  text.trim_prefix("\u{feff}").replace("\r\n", "\n").replace("\r", "\n")
 }
 
 fn load_network(options: Options) -> Network {
@@ -108,7 +113,10 @@ fn settings_for(options: Options, loaded: Program) -> Settings {
 
 fn replay(file: cli.FileOrDash, loaded: Program) -> Run {
   bytes = io.reader_or_stdin(file.path()).read_all() catch e { fail refuse("{e}") }
-  given = script.parse(bytes.utf8_lossy(), loaded) catch e { fail refuse("--replay: {e.message}") }
+  given = script.parse(plain(bytes.utf8_lossy()), loaded) catch e {
+    fail refuse("--replay: {e.message}")
+  }
+
   run.follow(loaded, given) catch CannotMove(refused) {
     who = match given.turns[refused.step] {
       :one(node) => "node {node} can't"
