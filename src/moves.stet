@@ -181,6 +181,7 @@ pub type Snapshot {
   claim is_healthy(@program, @state) returns found and found == @is_healthy
   claim every node, move in @moves { is_next_move(@program, @state, Node(node), move) }
 
+// `returns _` also says that the call doesn't panic, which a move needs if it's to be kept.
 spec fn is_next_move(program: Program, state: State, node: Node, move: Move?) -> Bool {
   program.allows(state)
     and next_move(program, state, node) returns _
@@ -223,6 +224,7 @@ pub fn Snapshot.movers(self, turn: Turn) -> List<Node> {
   movers
 }
 
+// Of the first `size` nodes, only the picked one can move in its turn.
 proof fn moves_alone(now: Snapshot, picked: Node, size: Int) {
   require 0 <= size <= now.moves.size
   decreases size
@@ -298,6 +300,7 @@ spec fn Snapshot.has_moved(self, next: State, nodes: [Node]) -> Bool {
   }
 }
 
+// A node that saw no move has the same neighborhood as before, and so the same next move.
 proof fn keeps_its_move(before: Snapshot, next: State, turn: Turn, node: Node) {
   require before.leads_to(next, turn), before.program.allows(next)
   require node < before.moves.size, not before.sees_a_move(node, turn)
