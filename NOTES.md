@@ -4,6 +4,10 @@
 - **Which rule fires when several conditions hold at one node?** The first in the file. The scheduler chooses nodes, never rules.
 - **May the unhelpful scheduler move several nodes at once, and must it be fair?** It moves one node at a time, and may starve a node. A report says so when its cycle does.
 - **Is a cycle that passes through healthy states an unhealthy cycle?** Yes, if any of its states is unhealthy, since the network then relapses forever.
+- **Should the watch be longer?** It's 1,000 steps on any network. Rules that relapse every 1,500 steps are reported as recovered "for the 1,000 steps watched", and exit with 0. It could instead grow with the network, or go on until a healthy state repeats.
+- **Should `--replay` use the network and constants in the report's heading?** It uses those on the command line, so that the same turns can be tried on changed rules. If `--set K=3` is forgotten, a real cycle doesn't close, or a turn is refused, and nothing says why.
+- **Should `--trials` say how many of the unhelpful scheduler's searches were cut short?** It doesn't, so "100 recovered" may be conclusive for those starts or only evidence. A single run's report says which.
+- **Is there a largest network?** None is set, so a mistyped `--ring 1000000000` runs out of memory, and isn't refused.
 
 ## Rules that must always hold
 1. A node reads only itself and its neighbors.

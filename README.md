@@ -62,7 +62,11 @@ examples/ also has coloring, matching, a spanning tree, an independent set and a
 A *move* is one node firing one rule. A *relapse* is a step from a healthy state to an unhealthy one.
 A run has *recovered* at the point after which it stays healthy. It's then watched for 1,000 more steps
 (`--watch`), which is evidence and not proof that it always will. But when the unhelpful scheduler's search
-covers every reachable state, the report says so, and then no order of single moves from that start does worse.
+covers every reachable state and finds no trouble, the report says so, and then no order of single moves from that
+start does worse. A summary of `--trials` doesn't say how far its searches got.
+
+The `healthy` condition is worked out afresh at every step. One that has to visit every node, as a `count` does,
+makes 100,000 steps on 10,000 nodes take most of a minute. Each million nodes take up to about 300 MB.
 
 `--start 'x=2,0,1'` replaces the scramble. `--replay` reads a `state:` line and a `turns:` line, from a report
 or from a file of your own, where each turn is a node's number or `all`. `--help` lists the other options.
@@ -114,12 +118,14 @@ and stops with a mistake only if there's one, is only tested. `stet prove --list
 - The move comes from the first rule whose condition holds, and there's none only if no condition holds. Each variable
   that the rule sets gets its expression's value in the old state, and the others are kept.
 - After a step, each node that moved has the values that it worked out from the old state, and every other node is unchanged.
+- A step runs the rules again only at the nodes that moved and their neighbors, and no other node's next move can have changed.
 
 **Proved, of a run:**
 - Every variable is inside its declaration at the start, whether that's scrambled, given or replayed, at each later step,
   and in each state that the unhelpful scheduler searches.
 - Each step moves one node, or under the simultaneous scheduler all that can move. A seed gives every scheduler the same start.
-  A replay takes just the turns that it's given. The reason that a run gives for ending is true.
+  A replay takes just the turns that it's given. A run ends only for a reason that's true, such as that no node can move.
+- The unhelpful scheduler searches at most ten times its limit of states in one run, and five more for each step.
 - The recovery is the start of the last healthy stretch, and the relapses are exactly the steps from healthy to unhealthy.
 - A run has a cycle to report exactly when an unhealthy state comes up twice, and it's the first one to close.
   The two steps that the report names have the same state, and the cycle's turns and moves are the run's between them.
@@ -136,6 +142,7 @@ and stops with a mistake only if there's one, is only tested. `stet prove --list
   reads only nearby is accepted. Made-up rules are compared with a plain interpreter, on rings, trees and graphs.
 - That a network has the shape that was asked for, scrambling's odds, the schedulers' choices, and the unhelpful
   scheduler's "no order does worse".
-- The options, the exit code, the timeline, the report's other lines, `--trials`, printing, and that `--replay` reads and
+- The options, the exit code, the timeline, the rest of the report's words, `--trials`, printing, speed, and
+  that `--replay` reads and
   accepts a report. The command's timelines, reports and exit codes are compared with a plain model on made-up algorithms.
   Those have pointers, every kind of network up to four nodes, and searches that finish or are cut short.
