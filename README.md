@@ -66,7 +66,7 @@ covers every reachable state and finds no trouble, the report says so, and then 
 start does worse. A summary of `--trials` doesn't say how far its searches got.
 
 The `healthy` condition is worked out afresh at every step. One that has to visit every node, as a `count` does,
-makes 100,000 steps on 10,000 nodes take most of a minute. Each million nodes take up to about 300 MB.
+makes 100,000 steps on 10,000 nodes take most of a minute. Coloring a ring of a million nodes takes about 300 MB.
 
 `--start 'x=2,0,1'` replaces the scramble. `--replay` reads a `state:` line and a `turns:` line, from a report
 or from a file of your own, where each turn is a node's number or `all`. `--help` lists the other options.
@@ -143,6 +143,6 @@ and stops with a mistake only if there's one, is only tested. `stet prove --list
 - That a network has the shape that was asked for, scrambling's odds, the schedulers' choices, and the unhelpful
   scheduler's "no order does worse".
 - The options, the exit code, the timeline, the rest of the report's words, `--trials`, printing, speed, and
-  that `--replay` reads and
-  accepts a report. The command's timelines, reports and exit codes are compared with a plain model on made-up algorithms.
-  Those have pointers, every kind of network up to four nodes, and searches that finish or are cut short.
+  that `--replay` reads and accepts a report. The command's timelines, reports and exit codes are compared with a plain
+  model on made-up algorithms. Those have pointers, every kind of network up to four nodes, and searches that
+  finish or are cut short.
