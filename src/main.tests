@@ -133,6 +133,19 @@ test "bad input is refused with 2" with scenarios {
   })
 }
 
+test "a ring or a tree of more than 10,000,000 nodes is refused" with scenarios {
+  with_tool(() => {
+    for size in ["10000001", "1000000000", "4000000000", "5000000000", "9".repeat(50)] {
+      for option in ["--ring", "--tree"] {
+        expect run_command("coloring {option} {size} --steps 0") == CommandResult {
+          exit_code: 2,
+          stderr: "settle: {option}: must be at most 10,000,000 (see --help)\n",
+        }
+      }
+    }
+  })
+}
+
 test "a reader that goes away ends the tool with 141" with scenarios {
   with_tool(() => {
     process = start_command("token --ring 3")
