@@ -105,8 +105,12 @@ pub fn Network.describe(self) -> Text {
   "a {kind} of {@size().with_noun("node", "nodes")}"
 }
 
+// The most nodes in a network that's built from just a number. A supplied graph has no limit.
+pub const max_built_size = 10_000_000
+
 pub fn ring(size: Size) -> Network {
   require size >= 2
+  proved require size <= max_built_size
 
   edges = List.filled_by(size, node => (Node(node), Node((node + 1) % size)))
   Network { links: link(size, edges), shape: :ring }
@@ -115,6 +119,7 @@ pub fn ring(size: Size) -> Network {
 // Fills each level from the left, so one branch makes a line.
 pub fn tree(size: Size, branches: Size) -> Network {
   require size >= 1, branches >= 1
+  proved require size <= max_built_size
 
   from_edges(size, List.filled_by(size - 1, at => (Node(at / branches), Node(at + 1))))
 }
