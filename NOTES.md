@@ -7,7 +7,6 @@
 - **Should the watch be longer?** It's 1,000 steps on any network. Rules that relapse every 1,500 steps are reported as recovered "for the 1,000 steps watched", and exit with 0. It could instead grow with the network, or go on until a healthy state repeats.
 - **Should `--replay` use the network and constants in the report's heading?** It uses those on the command line, so that the same turns can be tried on changed rules. If `--set K=3` is forgotten, a real cycle doesn't close, or a turn is refused, and nothing says why.
 - **Should `--trials` say how many of the unhelpful scheduler's searches were cut short?** It doesn't, so "100 recovered" may be conclusive for those starts or only evidence. A single run's report says which.
-- **Is there a largest network?** None is set, so a mistyped `--ring 1000000000` runs out of memory, and isn't refused.
 
 ## Rules that must always hold
 1. A node reads only itself and its neighbors.

@@ -53,6 +53,9 @@ examples/ also has coloring, matching, a spanning tree, an independent set and a
 | `--tree N` | A balanced binary tree under node 0. `--branches K` gives each node K children, so 1 makes a line. |
 | `--graph FILE` | Each line has a node's number, and then any of its neighbors. Number nodes from 0, with no gaps. |
 
+`--ring` and `--tree` take at most 10,000,000 nodes, and `--graph` has no limit. A smaller network can still
+exhaust memory, which stops the command with exit code 102.
+
 | `--scheduler` | At each step |
 |-|-|
 | `single` (default) | One node moves, chosen at random from those that can. |

@@ -3,7 +3,7 @@ import cli
 import io
 import ./history { CannotMove }
 import ./moves { Fault }
-import ./network { Network }
+import ./network { Network, max_built_size }
 import ./program { Program }
 import ./report
 import ./run { Halt, Run, Scheduler, Settings }
@@ -14,14 +14,33 @@ import ./timeline { Detail }
 import ./tokens { Mistake }
 import ./trials { run_trials }
 
-type RingSize = u32 where it >= 2, "must be at least 2"
 type Positive = u32 where it >= 1, "must be at least 1"
+
+// The size that was typed for a network. One that's too long for an Int is read as the largest
+// Size, so that it's refused in the same words as any other that's too large.
+data TypedSize { nodes: Int }
+
+TypedSize is Shown {
+  fn text(self) -> Text { "{@nodes}" }
+}
+
+TypedSize is FromText {
+  misfit = "has to be an integer"
+
+  fn read(text: Str) -> TypedSize? {
+    TypedSize { nodes: try (text.to_int() else text.trim_prefix("+").parse_size_clamped()) }
+  }
+}
+
+type AllowedSize = TypedSize where it.nodes <= max_built_size, "must be at most 10,000,000"
+type RingSize = AllowedSize where it.nodes >= 2, "must be at least 2"
+type TreeSize = AllowedSize where it.nodes >= 1, "must be at least 1"
 
 // Scrambles a network, runs the rules on it, and reports whether it rights itself.
 data Options {
   rules: cli.File,
   ring: RingSize?,                 // run on a ring of N nodes
-  tree: Positive?,                 // run on a balanced tree of N nodes
+  tree: TreeSize?,                 // run on a balanced tree of N nodes
   branches: Positive?,             // the children of each node of --tree (default: 2)
   graph: cli.File?,                // run on a graph whose lines each have a node and its neighbors
   set: List<(Text, Text)>,         // replace the value of a constant
@@ -67,8 +86,8 @@ fn plain(text: Str) -> Text {
 }
 
 fn load_network(options: Options) -> Network {
-  if options.ring is some(size) { return network.ring(size) }
-  if options.tree is some(size) { return network.tree(size, options.branches else 2) }
+  if options.ring is some(size) { return network.ring(size.nodes) }
+  if options.tree is some(size) { return network.tree(size.nodes, options.branches else 2) }
 
   file = options.graph else panic("the options name a network")
   text = read(file)

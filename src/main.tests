@@ -125,6 +125,9 @@ test "bad input is refused with 2" with scenarios {
       ("token", "choose one of --ring, --tree and --graph"),
       ("token --ring 3 --tree 3", "choose one of --ring, --tree and --graph"),
       ("token --ring 1", "must be at least 2"),
+      ("token --ring -3", "must be at least 2"),
+      ("token --tree 0", "must be at least 1"),
+      ("token --tree many", "--tree has to be an integer"),
       ("token --ring 3 --branches 2", "--branches needs --tree"),
     ] {
       result = run_command(arguments)
@@ -143,6 +146,14 @@ test "a ring or a tree of more than 10,000,000 nodes is refused" with scenarios 
         }
       }
     }
+  })
+}
+
+test "no other number has that limit" with scenarios {
+  with_tool(() => {
+    many = 4_000_000_000
+    limits = "--branches {many} --search {many} --steps {many} --watch {many}"
+    expect run_command("coloring --tree 3 --scheduler unhelpful {limits}").exit_code == 0
   })
 }
 

@@ -74,3 +74,8 @@ healthy: all(n in nodes: n.hops == n.right_hops)
 RULES
 
 expect_soon 1 'Not recovered after 100,000 moves' hops.rules --tree 2000 --scheduler unhelpful
+
+# The largest ring and tree that may be asked for.
+echo 'var x: 0..0  healthy: true' > still.rules
+expect_soon 0 'On a ring of 10,000,000 nodes' still.rules --ring 10000000
+expect_soon 0 'On a tree of 10,000,000 nodes' still.rules --tree 10000000
