@@ -1,12 +1,7 @@
 # Notes
 
 ## Open questions about the spec
-- **Which rule fires when several conditions hold at one node?** The first in the file. The scheduler chooses nodes, never rules.
-- **May the unhelpful scheduler move several nodes at once, and must it be fair?** It moves one node at a time, and may starve a node. A report says so when its cycle does.
-- **Is a cycle that passes through healthy states an unhealthy cycle?** Yes, if any of its states is unhealthy, since the network then relapses forever.
-- **Should the watch be longer?** It's 1,000 steps on any network. Rules that relapse every 1,500 steps are reported as recovered "for the 1,000 steps watched", and exit with 0. It could instead grow with the network, or go on until a healthy state repeats.
-- **Should `--replay` use the network and constants in the report's heading?** It uses those on the command line, so that the same turns can be tried on changed rules. If `--set K=3` is forgotten, a real cycle doesn't close, or a turn is refused, and nothing says why.
-- **Should `--trials` say how many of the unhelpful scheduler's searches were cut short?** It doesn't, so "100 recovered" may be conclusive for those starts or only evidence. A single run's report says which.
+- **Is a summary of `--trials` a report, for `--replay`?** It's taken not to be, since it has no state or turns. So a file that begins with a summary's heading never gets the line "The report was made on".
 
 ## Rules that must always hold
 1. A node reads only itself and its neighbors.
@@ -16,8 +11,14 @@
 5. The moves until recovery and the relapses in a report are those of the run, and a network that ends unhealthy is never called recovered.
 6. A variable never holds a value outside its declaration. A rule that would break this is reported, not wrapped or clamped.
 7. The same seed gives the same run.
+8. A report that's replayed with the rules, network and constants that made it is never said to have been made on others.
+9. Each count in a summary of trials agrees with the reports of those same runs, made one at a time.
 
 ## Other rules
+- When several conditions hold at a node, the first of those rules in the file fires. The scheduler chooses nodes, never rules.
+- The unhelpful scheduler moves one node at a time, and may be unfair. A report says so when its cycle starves a node.
+- A cycle is unhealthy if any of its states is.
+- The watch is 1,000 steps on any network, unless `--watch` gives a number.
 - A run ends when no node can move, when it has stayed healthy for `--watch` steps, or when it's unhealthy at or after `--steps` steps (100,000).
 - An unhealthy cycle ends a simultaneous or unhelpful run. A single run goes on, since chance may leave the cycle, but still reports it and exits with 1. Only a run's first cycle is reported.
 - A seed gives every scheduler the same start. With no `--seed`, one is picked and printed. Trials use one seed after another.
@@ -27,7 +28,9 @@
 - The unhelpful scheduler searches fewer states on larger or denser networks, unless `--search` gives a number. If that cuts a search short, it follows the worst moves that it found and searches again. When it knows of no more harm, it picks at random.
 - One run searches at most ten times that many states, and five more for each step. Once it has used those, its searches are shorter.
 - The watch doesn't end while the unhelpful scheduler knows a way to a relapse.
-- `--replay` needs the same rules, network and constants as the report. It ignores the scheduler, the seed and the limits on steps, and refuses a turn in which no node can move.
+- Under the unhelpful scheduler, a summary of trials ends by counting the runs whose own reports say "No order of single moves", and those whose reports say "A worse order of moves may exist". A run with any trouble is in neither, and nor is one that starts with no move to make. A count of 0 is left out.
+- `--replay` uses the network and constants on the command line. It ignores the scheduler, the seed and the limits on steps, and refuses a turn in which no node can move.
+- If a replayed file's first line is the whole heading of a report or a replay, and names the network and constants in other words than this replay's heading, a line under that heading gives the file's words. If the state or turns are refused, or the replay stops with a mistake in the rules, the line ends the error message instead. It isn't added when the rules or options are refused, since the file hasn't been read by then.
 - A supplied graph's links go both ways, and it may be in several pieces. If it's a tree, it has `parent` and `children`, with node 0 as the root. Only `--ring` has `left` and `right`.
 - In any file, a line may end with LF, CR LF or CR.
 - A rule may list a neighbor's neighbors and compare them with other nodes, but can't read anything from them.

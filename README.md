@@ -64,9 +64,10 @@ exhaust memory, which stops the command with exit code 102.
 
 A *move* is one node firing one rule. A *relapse* is a step from a healthy state to an unhealthy one.
 A run has *recovered* at the point after which it stays healthy. It's then watched for 1,000 more steps
-(`--watch`), which is evidence and not proof that it always will. But when the unhelpful scheduler's search
-covers every reachable state and finds no trouble, the report says so, and then no order of single moves from that
-start does worse. A summary of `--trials` doesn't say how far its searches got.
+on any network, which is evidence and not proof that it always will. A later relapse is missed, with exit code 0,
+unless `--watch` is raised. But when the unhelpful scheduler's search covers every reachable state and finds no
+trouble, the report says so, and then no order of single moves from that start does worse.
+A summary of `--trials` doesn't say how far its searches got.
 
 The `healthy` condition is worked out afresh at every step. One that has to visit every node, as a `count` does,
 makes 100,000 steps on 10,000 nodes take most of a minute. Coloring a ring of a million nodes takes about 300 MB.
