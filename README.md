@@ -75,6 +75,13 @@ makes 100,000 steps on 10,000 nodes take most of a minute. Coloring a ring of a 
 `--start 'x=2,0,1'` replaces the scramble. `--replay` reads a `state:` line and a `turns:` line, from a report
 or from a file of your own, where each turn is a node's number or `all`. `--help` lists the other options.
 
+A replay uses the network and constants on the command line. If the file's first line is the heading of a report
+or a replay, and names others, this line comes under the replay's heading, or at the end of its error message:
+
+    The report was made on a ring of 5 nodes, K=3, so this replay may differ.
+
+A heading can't reveal changed rules, or different links among as many nodes, so a replay may differ without that line.
+
 The exit code is 0 if the network recovered with no relapse or unhealthy cycle, and 1 if it didn't.
 It's 2 for a mistake in the options, the files or the rules, and 3 if the output couldn't be written.
 
@@ -147,6 +154,7 @@ and stops with a mistake only if there's one, is only tested. `stet prove --list
 - That a network has the shape that was asked for, scrambling's odds, the schedulers' choices, and the unhelpful
   scheduler's "no order does worse".
 - The options, the exit code, the timeline, the rest of the report's words, `--trials`, printing, speed, and
-  that `--replay` reads and accepts a report. The command's timelines, reports and exit codes are compared with a plain
+  that `--replay` reads and accepts a report, and says when its heading differs.
+  The command's timelines, reports and exit codes are compared with a plain
   model on made-up algorithms. Those have pointers, every kind of network up to four nodes, and searches that
   finish or are cut short.

@@ -1,6 +1,7 @@
 // The command: reads the options and files, runs the rules, and prints the report.
 import cli
 import io
+import ./heading
 import ./history { CannotMove }
 import ./moves { Fault }
 import ./network { Network, max_built_size }
@@ -130,12 +131,21 @@ fn settings_for(options: Options, loaded: Program) -> Settings {
   settings
 }
 
-fn replay(file: cli.FileOrDash, loaded: Program) -> Run {
-  bytes = io.reader_or_stdin(file.path()).read_all() catch e { fail refuse("{e}") }
-  given = script.parse(plain(bytes.utf8_lossy()), loaded) catch e {
-    fail refuse("--replay: {e.message}")
-  }
+// The file that was given to --replay.
+data Replay { text: Text, warning: Text? }
 
+fn load_replay(file: cli.FileOrDash, loaded: Program) -> Replay {
+  bytes = io.reader_or_stdin(file.path()).read_all() catch e { fail refuse("{e}") }
+  text = plain(bytes.utf8_lossy())
+  Replay { text, warning: heading.warning(text, loaded) }
+}
+
+fn with_warning(text: Str, warning: Text?) -> Text {
+  if warning is some(line) { "{text}\n{line}" } else { text }
+}
+
+fn Replay.follow(self, loaded: Program) -> Run {
+  given = script.parse(@text, loaded) catch e { fail refuse("--replay: {e.message}") }
   run.follow(loaded, given) catch CannotMove(refused) {
     who = match given.turns[refused.step] {
       :one(node) => "node {node} can't"
@@ -147,11 +157,15 @@ fn replay(file: cli.FileOrDash, loaded: Program) -> Run {
 }
 
 // Prints the report, and returns whether the network righted itself.
-fn perform(options: Options, loaded: Program, print: fn([u8]) fails io.Error) -> Bool {
-  subject = report.subject(loaded)
-  if options.replay is some(file) {
-    result = replay(file, loaded)
-    print("On {subject}, replayed\n\n")
+fn perform(
+  options: Options,
+  loaded: Program,
+  replay: Replay?,
+  print: fn([u8]) fails io.Error,
+) -> Bool {
+  if replay is some(given) {
+    result = given.follow(loaded)
+    print("{with_warning(heading.of_replay(loaded), given.warning)}\n\n")
     timeline.write(loaded, result, options.timeline, print)
     print("{report.replay_verdict(result.history)}\n{report.findings(loaded, result)}")
     return result.is_good()
@@ -159,15 +173,14 @@ fn perform(options: Options, loaded: Program, print: fn([u8]) fails io.Error) ->
 
   settings = settings_for(options, loaded)
   seed = options.seed else u32(Random.below(1_000_000))
-  heading = "On {subject}, {options.scheduler.name} scheduler"
   if options.trials is some(count) {
     summary = run_trials(loaded, settings, seed, count)
-    print("{heading}, {Int(count).with_noun("run", "runs")} from seed {seed}\n\n{summary.show()}")
+    print("{heading.of_trials(loaded, options.scheduler, seed, count)}\n\n{summary.show()}")
     return summary.is_good()
   }
 
   result = run.run_or_halt(loaded, settings, seed)
-  print("{heading}, seed {seed}\n\n")
+  print("{heading.of_run(loaded, options.scheduler, seed)}\n\n")
   timeline.write(loaded, result, options.timeline, print)
   print(report.findings(loaded, result))
   result.is_good()
@@ -176,14 +189,18 @@ fn perform(options: Options, loaded: Program, print: fn([u8]) fails io.Error) ->
 fn load_and_perform(options: Options) -> Bool {
   source = read(options.rules)
   loaded = load_program(options, source)
+  replay = options.replay.map(file => load_replay(file, loaded))
   var is_good = false
-  io.with_stdout(print => is_good = perform(options, loaded, print)) catch failure {
+  io.with_stdout(print => is_good = perform(options, loaded, replay, print)) catch failure {
     name = options.rules.text()
-    match failure {
-      Halt(halt) => fail Refusal { message: report.halt(loaded, halt, name, source) }
-      Fault(fault) => fail Refusal { message: report.fault(loaded, fault, name, source) }
+    message = match failure {
+      Refusal(refusal) => refusal.message
+      Halt(halt) => report.halt(loaded, halt, name, source)
+      Fault(fault) => report.fault(loaded, fault, name, source)
       else => fail failure
     }
+
+    fail Refusal { message: with_warning(message, replay?.warning) }
   }
 
   is_good

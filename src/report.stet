@@ -7,13 +7,6 @@ import ./program { Program }
 import ./run { Halt, Run }
 import ./script { Script }
 
-// Such as "a ring of 5 nodes, K=6".
-pub fn subject(program: Program) -> Text {
-  var text = program.network.describe()
-  for (name, value) in program.constants { text.add(", {name}={value}") }
-  text
-}
-
 pub fn findings(program: Program, run: Run) -> Text {
   proved require run.history.is_of(program)
   claim if succeeds {

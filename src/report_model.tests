@@ -265,6 +265,18 @@ fn Case.check(self, seed: u32) -> (Walk, Text) {
     again = run_command("{subject} --replay - --timeline full", input: result.stdout)
     expect @algorithm.walk(walk.states[from], again.stdout).states == walk.states[from..=to]
     expect again.exit_code == 1 and again.stdout.contains("ends in exactly the state that it began")
+    expect not again.stdout.contains("may differ")
+
+    // A constant that no rule uses changes nothing but the words.
+    write_file("rules", "const unused = 1\n{@algorithm.source()}")
+    made_on = result.stdout.cut(',').0.trim_prefix("On ")
+    other = run_command("{subject} --replay - --timeline full", input: result.stdout)
+    expect other.exit_code == 1
+      and other.stdout.lines()
+        == [
+          "On {made_on}, unused=1, replayed",
+          "The report was made on {made_on}, so this replay may differ.",
+        ] + again.stdout.lines()[1..]
   }
 
   (walk, result.stdout)

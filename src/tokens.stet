@@ -47,6 +47,10 @@ const symbols: List<Text> = [
 
 const word_bytes = ascii_set_where(c => c is 'a'..='z' | 'A'..='Z' | '0'..='9' | '_')
 
+pub fn is_word(text: Str) -> Bool {
+  not text.is_empty() and text.bytes.all(c => word_bytes.has(c))
+}
+
 pub fn Tokens.new(text: Str) -> Tokens {
   var input = scan.new(text, scan.Comments { line: "#" }), list = List<Token>()
   while input.skip_to_token() is not none { list.push(read_token(edit input)) }
