@@ -67,7 +67,7 @@ A run has *recovered* at the point after which it stays healthy. It's then watch
 on any network, which is evidence and not proof that it always will. A later relapse is missed, with exit code 0,
 unless `--watch` is raised. But when the unhelpful scheduler's search covers every reachable state and finds no
 trouble, the report says so, and then no order of single moves from that start does worse.
-A summary of `--trials` doesn't say how far its searches got.
+A summary of `--trials` counts those runs, and the runs that found no trouble but whose search stopped early.
 
 The `healthy` condition is worked out afresh at every step. One that has to visit every node, as a `count` does,
 makes 100,000 steps on 10,000 nodes take most of a minute. Coloring a ring of a million nodes takes about 300 MB.

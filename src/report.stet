@@ -30,12 +30,12 @@ pub fn findings(program: Program, run: Run) -> Text {
 
 fn search_summary(coverage: Coverage, run: Run) -> Text {
   match coverage {
-    :slowest(states) if run.is_good() => {
+    :slowest(states) if run.is_worst_case() => {
       "No order of single moves from this start does worse: the search covered {counted(states, "reachable state")}.\n"
     }
     :slowest(_) =>
       "Every order of single moves from this start recovers in the end: raise --steps.\n"
-    :cut_short(states) if run.is_good() => {
+    :cut_short(states) if run.may_hide_worse() => {
       "A worse order of moves may exist: the search stopped at {counted(states, "state")} (--search).\n"
     }
     :cut_short(_) | :failure => ""

@@ -4,6 +4,7 @@ import random
 import server/scenarios { CommandResult, run_command, write_file }
 import ./main
 import ./run { Scheduler }
+import ./samples { search_rows }
 import ./table_model { Algorithm, Cell, Cells, make_up }
 
 data Case {
@@ -350,10 +351,11 @@ test "trials sum up the runs that the model has checked" (seed: u32, scheduler: 
     with scenarios {
   scenarios.run(main.main, autostart: false, () => {
     case = make_case(seed, scheduler)
-    walks = List.filled_by(4, trial => case.check(u32(trial)).0)
+    runs = List.filled_by(4, trial => case.check(u32(trial)))
+    walks = runs.map(((walk, _)) => walk)
     result = run_command("{case.install()} {case.options()} --trials 4 --seed 0")
     expect result.stdout.lines()[2..].map(row => row.words().list().join(" "))
-      == case.summary(walks)
+      == case.summary(walks) + search_rows(runs.map(((_, report)) => report))
     expect result.exit_code == if walks.all(walk => walk.is_good()) { 0 } else { 1 }
   })
 }

@@ -61,6 +61,12 @@ pub fn Run.is_good(self) -> Bool {
   @history.now.is_healthy and relapses(@history.health).is_empty() and @sighting is none
 }
 
+// Whether the run was good, and its search covered every other order of moves.
+pub fn Run.is_worst_case(self) -> Bool { @coverage is some(:slowest(_)) and @is_good() }
+
+// Whether the run was good, but its search stopped early.
+pub fn Run.may_hide_worse(self) -> Bool { @coverage is some(:cut_short(_)) and @is_good() }
+
 // A run that hasn't ended yet.
 type Progress { history: History, lookout: Lookout, sighting: Sighting? = none }
   claim is_first_cycle(@sighting, @history)

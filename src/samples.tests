@@ -18,3 +18,21 @@ pub fn coloring(shape: Network) -> Program { program.parse(coloring_text(), shap
 
 // A state of rules that have one variable.
 pub fn state_of(values: [Int]) -> State { State { columns: [copy values] } }
+
+// The lines that follow the table in a summary of the runs that have these reports.
+pub fn search_rows(reports: [Text]) -> List<Text> {
+  var rows = List<Text>()
+  for (words, finding) in [
+    ("No order of single moves", "no order of single moves from that start does worse."),
+    (
+      "A worse order of moves may exist",
+      "a worse order of moves may exist: the search stopped early (--search).",
+    ),
+  ] {
+    count = reports.count(report => report.contains(words))
+    if count > 0 { rows.push("In {count.with_noun("run")}, {finding}") }
+  }
+
+  if not rows.is_empty() { rows.insert(0, "") }
+  rows
+}

@@ -25,7 +25,12 @@ data Recovery { moves: Int, seed: u32 }
 
 data Cases { count: Int, first_seed: u32 }
 
-pub type Summary { recoveries: List<Recovery> = [], troubles: Map<Trouble, Cases> = Map() }
+pub type Summary {
+  recoveries: List<Recovery> = [],
+  troubles: Map<Trouble, Cases> = Map(),
+  worst_cases: Int = 0,  // The good runs whose search was complete.
+  cut_short: Int = 0,    // The good runs whose search stopped early.
+}
 
 pub fn run_trials(program: Program, settings: Settings, first_seed: u32, count: u32) -> Summary {
   proved require settings.suit(program)
@@ -42,6 +47,9 @@ pub fn run_trials(program: Program, settings: Settings, first_seed: u32, count: 
       edit cases = summary.troubles.get_or_insert(trouble, Cases { count: 0, first_seed: seed })
       cases.count += 1
     }
+
+    if result.is_worst_case() { summary.worst_cases += 1 }
+    if result.may_hide_worse() { summary.cut_short += 1 }
   }
 
   summary
@@ -59,7 +67,13 @@ pub fn Summary.show(self) -> Text {
     }
   }
 
-  unicode.format_table(rows, [:right])
+  searches = in_runs(@worst_cases, "no order of single moves from that start does worse")
+    + in_runs(@cut_short, "a worse order of moves may exist: the search stopped early (--search)")
+  unicode.format_table(rows, [:right]) + if searches.is_empty() { "" } else { "\n{searches}" }
+}
+
+fn in_runs(count: Int, finding: Str) -> Text {
+  if count == 0 { "" } else { "In {count.with_noun("run", "runs")}, {finding}.\n" }
 }
 
 fn Summary.spread(self) -> Text {

@@ -42,3 +42,14 @@ test "a summary names the seeds that are worth a closer look" {
     " 0  reached the step limit",
   ]
 }
+
+test "the searches are counted under the table, with no line for a count of 0" {
+  table_only = Summary {}.show()
+  worst = "no order of single moves from that start does worse.\n"
+  cut = "a worse order of moves may exist: the search stopped early (--search).\n"
+  expect table_only.ends_with("reached the step limit\n")
+  expect Summary { worst_cases: 1 }.show() == "{table_only}\nIn 1 run, {worst}"
+  expect Summary { cut_short: 1200 }.show() == "{table_only}\nIn 1,200 runs, {cut}"
+  expect Summary { worst_cases: 1000, cut_short: 1 }.show()
+    == "{table_only}\nIn 1,000 runs, {worst}In 1 run, {cut}"
+}
