@@ -143,6 +143,8 @@ and stops with a mistake only if there's one, is only tested. `stet prove --list
   A replay that finishes those turns is back in that state.
 - The report's words give the moves that were really made until recovery, or in all if there was none, the number of relapses,
   and a cycle's moves and steps. It never calls a network that ends unhealthy recovered.
+- `--trials` makes as many runs as were asked for. It counts a search as complete, or as stopped early, for just the runs
+  whose own line about the search would say so. Each trial's seed, and printing those lines and counts, are only tested.
 
 **Checked every time, as it runs:**
 - Each cycle is replayed before it's reported.
@@ -153,8 +155,8 @@ and stops with a mistake only if there's one, is only tested. `stet prove --list
   reads only nearby is accepted. Made-up rules are compared with a plain interpreter, on rings, trees and graphs.
 - That a network has the shape that was asked for, scrambling's odds, the schedulers' choices, and the unhelpful
   scheduler's "no order does worse".
-- The options, the exit code, the timeline, the rest of the report's words, `--trials`, printing, speed, and
-  that `--replay` reads and accepts a report, and says when its heading differs.
+- The options, the exit code, the timeline, the rest of the report's words, the rest of `--trials`, printing, speed,
+  and that `--replay` reads and accepts a report, and says when its heading differs.
   The command's timelines, reports and exit codes are compared with a plain
   model on made-up algorithms. Those have pointers, every kind of network up to four nodes, and searches that
   finish or are cut short.

@@ -29,6 +29,10 @@ pub fn findings(program: Program, run: Run) -> Text {
 }
 
 fn search_summary(coverage: Coverage, run: Run) -> Text {
+  proved require run.coverage == coverage
+  claim result.starts_with("No order of single moves") == run.is_worst_case()
+  claim result.starts_with("A worse order of moves may exist") == run.may_hide_worse()
+
   match coverage {
     :slowest(states) if run.is_worst_case() => {
       "No order of single moves from this start does worse: the search covered {counted(states, "reachable state")}.\n"

@@ -35,6 +35,14 @@ pub type Summary {
 pub fn run_trials(program: Program, settings: Settings, first_seed: u32, count: u32) -> Summary {
   proved require settings.suit(program)
 
+  // Each run counts once, for what its own search found.
+  claim if succeeds {
+    runs = run_or_halt.calls
+    runs.size == count
+      and result.worst_cases == runs.count(call => call.result is some(run) and run.is_worst_case())
+      and result.cut_short == runs.count(call => call.result is some(run) and run.may_hide_worse())
+  }
+
   var summary = Summary {}
   for trial in 0..count {
     seed = first_seed +% u32(trial)  // After the last seed comes 0.
