@@ -67,7 +67,8 @@ A run has *recovered* at the point after which it stays healthy. It's then watch
 on any network, which is evidence and not proof that it always will. A later relapse is missed, with exit code 0,
 unless `--watch` is raised. But when the unhelpful scheduler's search covers every reachable state and finds no
 trouble, the report says so, and then no order of single moves from that start does worse.
-A summary of `--trials` counts those runs, and the runs that found no trouble but whose search stopped early.
+Of the runs with no trouble, a summary of `--trials` counts those whose search was complete, and those whose search
+stopped early.
 
 The `healthy` condition is worked out afresh at every step. One that has to visit every node, as a `count` does,
 makes 100,000 steps on 10,000 nodes take most of a minute. Coloring a ring of a million nodes takes about 300 MB.
@@ -157,6 +158,5 @@ and stops with a mistake only if there's one, is only tested. `stet prove --list
   scheduler's "no order does worse".
 - The options, the exit code, the timeline, the rest of the report's words, the rest of `--trials`, printing, speed,
   and that `--replay` reads and accepts a report, and says when its heading differs.
-  The command's timelines, reports and exit codes are compared with a plain
-  model on made-up algorithms. Those have pointers, every kind of network up to four nodes, and searches that
-  finish or are cut short.
+  The command's timelines, reports and exit codes are compared with a plain model on made-up algorithms.
+  Those have pointers, every kind of network up to four nodes, and searches that finish or are cut short.
