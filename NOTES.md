@@ -1,7 +1,7 @@
 # Notes
 
 ## Open questions about the spec
-- **Is a summary of `--trials` a report, for `--replay`?** It's taken not to be, since it has no state or turns. So a file that begins with a summary's heading never gets the line "The report was made on".
+None.
 
 ## Rules that must always hold
 1. A node reads only itself and its neighbors.
@@ -13,6 +13,9 @@
 7. The same seed gives the same run.
 8. A report that's replayed with the rules, network and constants that made it is never said to have been made on others.
 9. Each count in a summary of trials agrees with the reports of those same runs, made one at a time.
+10. If `--every-start` counts a start as "must recover", no run from it with that kind of step relapses, goes round an unhealthy cycle, gets stuck or takes longer than stated.
+11. It counts a start under a trouble only if some run from it really meets that trouble.
+12. Each of its examples, when replayed, does what the report says.
 
 ## Other rules
 - When several conditions hold at a node, the first of those rules in the file fires. The scheduler chooses nodes, never rules.
@@ -29,8 +32,12 @@
 - One run searches at most ten times that many states, and five more for each step. Once it has used those, its searches are shorter.
 - The watch doesn't end while the unhelpful scheduler knows a way to a relapse.
 - Under the unhelpful scheduler, a summary of trials ends by counting the runs whose own reports say "No order of single moves", and those whose reports say "A worse order of moves may exist". A run with any trouble is in neither, and nor is one that starts with no move to make. A count of 0 is left out.
+- `--every-start` counts a start under each trouble that some run from it can meet, however late. Its "at most" is exact, and covers just the starts that must recover. The most steps may come from another start than the most moves.
+- Its example is the first of these that exists: the first unhealthy state on a cycle, with its shortest way round; the first stuck state; the first healthy state that can relapse in one step; the first start that can take the most moves, with its turns up to recovery.
+- States are ordered by the values in their `state:` lines, from the left: lower numbers first, `false` before `true`, names as declared, and `none` before neighbors by number. Among equally good turns, an example takes the lower node at the first difference.
+- A mistake in the rules in any state stops `--every-start`, and is shown for the first such state, with no seed. Too many starts are refused before any state is looked at, but after the network and the rules have been accepted.
 - `--replay` uses the network and constants on the command line. It ignores the scheduler, the seed and the limits on steps, and refuses a turn in which no node can move.
-- If a replayed file's first line is the whole heading of a report or a replay, and names the network and constants in other words than this replay's heading, a line under that heading gives the file's words. If the state or turns are refused, or the replay stops with a mistake in the rules, the line ends the error message instead. It isn't added when the rules or options are refused, since the file hasn't been read by then.
+- If a replayed file's first line is the whole heading of a report or a replay, and names the network and constants in other words than this replay's heading, a line under that heading gives the file's words. If the state or turns are refused, or the replay stops with a mistake in the rules, the line ends the error message instead. It isn't added when the rules or options are refused, since the file hasn't been read by then. What `--every-start` prints is a report, and a summary of `--trials` isn't.
 - A supplied graph's links go both ways, and it may be in several pieces. If it's a tree, it has `parent` and `children`, with node 0 as the root. Only `--ring` has `left` and `right`.
 - In any file, a line may end with LF, CR LF or CR.
 - A rule may list a neighbor's neighbors and compare them with other nodes, but can't read anything from them.
