@@ -241,6 +241,15 @@ proof fn moves_alone(now: Snapshot, picked: Node, size: Int) {
 
 pub fn Turn.includes(self, node: Node) -> Bool { self is :everyone or self == :one(node) }
 
+// What one node's variable would hold after this turn.
+pub fn Snapshot.value_after(self, turn: Turn, variable: Size, node: Node) -> Int {
+  if turn.includes(node) and @moves[node] is some(move) {
+    move.values[variable]
+  } else {
+    @state.columns[variable][node]
+  }
+}
+
 // Takes the turn. Every move was worked out before any is applied, and only a node that can see
 // one of them has to work out its next move again.
 pub fn Snapshot.after(take self, program: Program, turn: Turn) -> Snapshot {

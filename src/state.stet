@@ -102,6 +102,33 @@ fn Domain.read(self, word: Str) -> Int? {
   }
 }
 
+// How many values it allows at a node that has these neighbors.
+pub fn Domain.size(self, neighbors: [Node]) -> Int {
+  match self {
+    :numbers(low, high) => high - low + 1
+    :truth => 2
+    :choices(names) => names.size
+    :neighbor => neighbors.size + 1
+  }
+}
+
+// Counts through those values from the lowest, so none comes before any neighbor.
+pub fn Domain.value_at(self, position: Int, neighbors: [Node]) -> Int {
+  match self {
+    :numbers(low, _) => low + position
+    :truth | :choices(_) => position
+    :neighbor => if position == 0 { no_node } else { neighbors[position - 1] }
+  }
+}
+
+pub fn Domain.position(self, value: Int, neighbors: [Node]) -> Int {
+  match self {
+    :numbers(low, _) => value - low
+    :truth | :choices(_) => value
+    :neighbor => neighbors.partition_point(neighbor => neighbor <= value)
+  }
+}
+
 fn Domain.pick(self, neighbors: [Node], edit rng: random.Rng) -> Int {
   claim @has(result, neighbors)
 
