@@ -19,6 +19,10 @@ pub fn of_trials(program: Program, scheduler: Scheduler, first_seed: u32, count:
   "On {subject(program)}, {scheduler.name} scheduler, {runs} from seed {first_seed}"
 }
 
+pub fn of_every_start(program: Program, scheduler: Scheduler) -> Text {
+  "On {subject(program)}, {scheduler.name} scheduler, every start"
+}
+
 pub fn of_replay(program: Program) -> Text { "On {subject(program)}, replayed" }
 
 // The line to add to a replay of this file, if its heading names another network or constants.

@@ -10,10 +10,14 @@ import ./report
 import ./run { Halt, Run, Scheduler, Settings }
 import ./script
 import ./search { SearchLimit }
+import ./space { TooManyStates, max_states }
 import ./state
+import ./state_graph { StateGraph }
+import ./survey { Survey }
 import ./timeline { Detail }
 import ./tokens { Mistake }
 import ./trials { run_trials }
+import ./verdict
 
 type Positive = u32 where it >= 1, "must be at least 1"
 
@@ -48,6 +52,7 @@ data Options {
   scheduler: Scheduler = :single,  // who moves at each step
   seed: u32?,                      // repeat an earlier run
   trials: Positive?,               // make N runs, each with the next seed, and sum them up
+  every_start: Bool,               // check every state and order of moves, and give a verdict
   start: Text?,                    // start from a state such as 'x=2,0,1', without scrambling
   steps: u32 = 100_000,            // give up if the network is unhealthy after this many steps
   watch: u32 = 1000,               // how many steps to watch for a relapse
@@ -59,7 +64,9 @@ data Options {
     "choose one of --ring, --tree and --graph",
     branches is none or tree is not none, "--branches needs --tree",
     replay is none or start is none, "--replay has its own start",
-    replay is none or trials is none, "--replay makes just one run"
+    replay is none or trials is none, "--replay makes just one run",
+    not every_start or (start is none and trials is none and replay is none),
+    "--every-start can't be used with --start, --trials or --replay"
 
 Options is cli.Cli {
   rules as "RULES",
@@ -156,6 +163,17 @@ fn Replay.follow(self, loaded: Program) -> Run {
   }
 }
 
+fn check_every_start(options: Options, loaded: Program, print: fn([u8]) fails io.Error) -> Bool {
+  states = StateGraph(loaded, options.scheduler) catch TooManyStates(_) {
+    limit = "more than {max_states.with_commas()} starts"
+    fail refuse("--every-start: there are {limit}: use a smaller network, or --trials")
+  }
+
+  survey = Survey(states)
+  print("{heading.of_every_start(loaded, options.scheduler)}\n\n{verdict.summary(survey)}")
+  survey.is_good()
+}
+
 // Prints the report, and returns whether the network righted itself.
 fn perform(
   options: Options,
@@ -163,6 +181,7 @@ fn perform(
   replay: Replay?,
   print: fn([u8]) fails io.Error,
 ) -> Bool {
+  if options.every_start { return check_every_start(options, loaded, print) }
   if replay is some(given) {
     result = given.follow(loaded)
     print("{with_warning(heading.of_replay(loaded), given.warning)}\n\n")
