@@ -29,6 +29,212 @@ test "the counts say how long recovery can take" with scenarios {
   })
 }
 
+test "the slowest recovery is shown if every start must recover" with scenarios {
+  with_tool(() => {
+    arguments = "token-ring.rules --ring 4 --every-start"
+    expect run_command(arguments) == CommandResult {
+      exit_code: 0,
+      stdout: """
+        On a ring of 4 nodes, K=5, single scheduler, every start
+
+        Self-stabilizing on this network.
+
+        625  checked
+        625  must recover                     in at most 13 moves
+          0  can relapse
+          0  can go round an unhealthy cycle
+          0  can get stuck
+
+        Each node shows its x. A node in [ ] moves, and one in ( ) could but waits.
+        node   0   1   2   3
+           0  [0] (2) (1) (0)  unhealthy  bump
+           1   1  (2) (1) [0]  unhealthy  copy
+           2  (1) (2) [1]  1   unhealthy  copy
+           3  (1) [2]  2  (1)  unhealthy  copy
+           4  [1]  1  (2) (1)  unhealthy  bump
+           5   2  (1) (2) [1]  unhealthy  copy
+           6  (2) (1) [2]  2   unhealthy  copy
+           7  (2) [1]  1  (2)  unhealthy  copy
+           8  [2]  2  (1) (2)  unhealthy  bump
+           9   3  (2) (1) [2]  unhealthy  copy
+          10   3  (2) [1]  1   unhealthy  copy
+          11   3  [2]  2  (1)  unhealthy  copy
+          12   3   3  [2] (1)  unhealthy  copy
+          13   3   3   3  (1)  healthy
+
+        This is the slowest recovery.
+        To replay it, give this report to --replay.
+        state: x=0,2,1,0
+        turns: 0 3 2 1 0 3 2 1 0 3 2 1 2
+
+        """,
+    }
+  })
+}
+
+test "a cycle that trials miss is found, whatever the options of a single run say" with scenarios {
+  with_tool(() => {
+    arguments = "token-ring.rules --ring 7 --set K=5 --scheduler unhelpful --every-start --seed 9 --steps 1 --watch 0 --search 1 --timeline off"
+    expect run_command(arguments) == CommandResult {
+      exit_code: 1,
+      stdout: """
+        On a ring of 7 nodes, K=5, unhelpful scheduler, every start
+
+        Not self-stabilizing on this network.
+
+        78,125  checked
+        78,000  must recover                     in at most 47 moves
+             0  can relapse
+           125  can go round an unhealthy cycle
+             0  can get stuck
+
+        Unhealthy cycle of 35 moves: step 35 has the same state as step 0.
+        To replay it, give this report to --replay.
+        state: x=0,0,4,3,2,1,0
+        turns: 0 6 5 4 3 2 1 0 6 5 4 3 2 1 0 6 5 4 3 2 1 0 6 5 4 3 2 1 0 6 5 4 3 2 1
+
+        """,
+    }
+  })
+}
+
+test "simultaneous moves are counted in steps too" with scenarios {
+  with_tool(() => {
+    arguments = "coloring.rules --ring 4 --scheduler simultaneous --every-start"
+    expect run_command(arguments) == CommandResult {
+      exit_code: 1,
+      stdout: """
+        On a ring of 4 nodes, most=2, simultaneous scheduler, every start
+
+        Not self-stabilizing on this network.
+
+        81  checked
+        58  must recover                     in at most 6 moves, and at most 2 steps
+         0  can relapse
+        23  can go round an unhealthy cycle
+         0  can get stuck
+
+        Each node shows its color. A node in [ ] moves, and one in ( ) could but waits.
+        node   0   1   2   3
+           0  [0] [0] [0] [0]  unhealthy  recolor  <- a cycle starts
+           1  [1] [1] [1] [1]  unhealthy  recolor
+           2  (0) (0) (0) (0)  unhealthy  <- same as step 0
+
+        Unhealthy cycle of 8 moves in 2 steps: step 2 has the same state as step 0.
+        To replay it, give this report to --replay.
+        state: color=0,0,0,0
+        turns: all all
+
+        """,
+    }
+  })
+}
+
+test "a relapse is shown in one step" with scenarios {
+  with_tool(() => {
+    arguments = "census.rules --tree 4 --every-start --timeline off"
+    expect run_command(arguments) == CommandResult {
+      exit_code: 1,
+      stdout: """
+        On a tree of 4 nodes, single scheduler, every start
+
+        Not self-stabilizing on this network.
+
+        65,536  checked
+        62,208  must recover                     in at most 18 moves
+         3,328  can relapse
+             0  can go round an unhealthy cycle
+             0  can get stuck
+
+        This healthy state relapses in one step.
+        To replay it, give this report to --replay.
+        state: below=3,1,1,1 total=4,4,4,4
+        turns: 0
+
+        """,
+    }
+  })
+}
+
+test "a stuck state is shown with no turns" with scenarios {
+  with_tool(() => {
+    write_file(
+      "matching.rules",
+      """
+        var partner: neighbor
+        def courted = any(n in neighbors: n.partner == self)
+        def has_free_neighbor = any(n in neighbors: n.partner == none)
+        def married = partner != none and partner.partner == self
+        rule accept: partner == none and courted
+          -> partner := first(n in neighbors: n.partner == self)
+        rule propose: partner == none and has_free_neighbor
+          -> partner := first(n in neighbors: n.partner == none)
+        healthy: all(n in nodes: n.married or n.partner == none and all(m in n.neighbors: m.married))
+        """,
+    )
+    write_file("kite.graph", "0 1 2\n1 2\n2 3\n")
+    arguments = "matching.rules --graph kite.graph --every-start --timeline off"
+    expect run_command(arguments) == CommandResult {
+      exit_code: 1,
+      stdout: """
+        On a graph of 4 nodes, single scheduler, every start
+
+        Not self-stabilizing on this network.
+
+        72  checked
+        15  must recover                     in at most 3 moves
+         0  can relapse
+         0  can go round an unhealthy cycle
+        57  can get stuck
+
+        This state is unhealthy, and no node can move.
+        To replay it, give this report to --replay.
+        state: partner=none,2,1,2
+        turns:
+
+        """,
+    }
+  })
+}
+
+test "a start may count under several troubles, and a cycle is shown first" with scenarios {
+  with_tool(() => {
+    write_file(
+      "shifts.rules",
+      """
+        var phase: \{work, rest, dead}
+        var lit: bool
+        rule tire: id == 0 and phase == work and right.lit -> phase := rest
+        rule wake: id == 0 and phase == rest -> phase := work
+        rule dim: id != 0 and lit and phase != dead -> lit := false
+        healthy: all(n in nodes: n.phase == work)
+        """,
+    )
+    arguments = "shifts.rules --ring 2 --every-start --timeline off"
+    expect run_command(arguments) == CommandResult {
+      exit_code: 1,
+      stdout: """
+        On a ring of 2 nodes, single scheduler, every start
+
+        Not self-stabilizing on this network.
+
+        36  checked
+         4  must recover                     in at most 1 move
+         4  can relapse
+        12  can go round an unhealthy cycle
+        24  can get stuck
+
+        Unhealthy cycle of 2 moves: step 2 has the same state as step 0.
+        It's unfair to node 1, which could move at every step without ever being picked.
+        To replay it, give this report to --replay.
+        state: phase=work,rest lit=false,true
+        turns: 0 0
+
+        """,
+    }
+  })
+}
+
 test "a bound may be 1 or 0 or have commas, and is left out if no start must recover"
     with scenarios {
   with_tool(() => {

@@ -1,6 +1,7 @@
 // The command: reads the options and files, runs the rules, and prints the report.
 import cli
 import io
+import ./example { Example }
 import ./heading
 import ./history { CannotMove }
 import ./moves { Fault }
@@ -170,7 +171,10 @@ fn check_every_start(options: Options, loaded: Program, print: fn([u8]) fails io
   }
 
   survey = Survey(states)
-  print("{heading.of_every_start(loaded, options.scheduler)}\n\n{verdict.summary(survey)}")
+  example = Example(survey)
+  print("{heading.of_every_start(loaded, options.scheduler)}\n\n{verdict.summary(survey)}\n")
+  timeline.write(loaded, example.replay, options.timeline, print)
+  print(verdict.describe(loaded, example))
   survey.is_good()
 }
 

@@ -46,7 +46,7 @@ fn search_summary(coverage: Coverage, run: Run) -> Text {
   }
 }
 
-fn cycle_summary(program: Program, sighting: Sighting) -> Text {
+pub fn cycle_summary(program: Program, sighting: Sighting) -> Text {
   proved require sighting.cycle.lap.is_of(program)
 
   // It gives the cycle's own moves and steps, and ends with the script that replays it.
@@ -74,8 +74,12 @@ fn cycle_summary(program: Program, sighting: Sighting) -> Text {
     text.add("which could move at every step without ever being picked.\n")
   }
 
-  script = Script { start: lap.start, turns: lap.turns }
-  text + "To replay it, give this report to --replay.\n{script.show(program)}"
+  text + how_to_replay(program, lap)
+}
+
+pub fn how_to_replay(program: Program, history: History) -> Text {
+  script = Script { start: history.start, turns: history.turns }
+  "To replay it, give this report to --replay.\n{script.show(program)}"
 }
 
 pub fn replay_verdict(history: History) -> Str {

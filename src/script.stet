@@ -10,11 +10,11 @@ pub type BadScript { pub message: Text }
 
 pub fn Script.show(self, program: Program) -> Text {
   turns = @turns.map(turn => match turn {
-    :one(node) => "{node}"
-    :everyone => "all"
+    :one(node) => " {node}"
+    :everyone => " all"
   })
 
-  "state: {@start.show(program.variables)}\nturns: {turns.join(" ")}\n"
+  "state: {@start.show(program.variables)}\nturns:{turns.join("")}\n"
 }
 
 // Other lines are ignored, so that a whole report can be read.

@@ -7,6 +7,13 @@ test "a script reads back the same, among other lines" {
   expect parse("Last state: x=0,0,0\n{script.show(rules)}The end", rules) == script
 }
 
+test "a script with no turns has a bare line for them" {
+  rules = token_ring(3, 4)
+  script = Script { start: state_of([3, 0, 1]), turns: [] }
+  expect script.show(rules) == "state: x=3,0,1\nturns:\n"
+  expect parse(script.show(rules), rules) == script
+}
+
 test "a bad script is refused" {
   (text, message) = each(
     ("turns: 0", "expected one line that starts with 'state:', but found 0"),

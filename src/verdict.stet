@@ -1,5 +1,8 @@
 // Puts the result of checking every start into words.
 import unicode
+import ./example { Example }
+import ./program { Program }
+import ./report
 import ./survey { Risk, Survey }
 
 pub fn summary(survey: Survey) -> Text {
@@ -25,4 +28,20 @@ fn at_most(survey: Survey) -> Text {
   moves = "in at most {worst.moves.with_noun("move", "moves")}"
   if survey.states.scheduler is not :simultaneous { return moves }
   "{moves}, and at most {worst.steps.with_noun("step", "steps")}"
+}
+
+pub fn describe(program: Program, example: Example) -> Text {
+  proved require example.replay.history.is_of(program)
+
+  words = match example.kind {
+    :cycle => {
+      sighting = example.replay.sighting else panic("a lap closes a cycle")
+      return report.cycle_summary(program, sighting)
+    }
+    :deadlock => "This state is unhealthy, and no node can move."
+    :relapse => "This healthy state relapses in one step."
+    :slowest(_) => "This is the slowest recovery."
+  }
+
+  "{words}\n{report.how_to_replay(program, example.replay.history)}"
 }
