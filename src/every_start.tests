@@ -305,3 +305,15 @@ test "a mistake is shown as a run from the first such state shows it, with no se
     }
   })
 }
+
+test "a replay says when the verdict was made with other constants" with scenarios {
+  with_tool(() => {
+    write_file("report", run_command("token-ring.rules --ring 5 --set K=3 --every-start").stdout)
+    expect run_command("token-ring.rules --ring 5 --replay report").stdout.lines()[..2] == [
+      "On a ring of 5 nodes, K=6, replayed",
+      "The report was made on a ring of 5 nodes, K=3, so this replay may differ.",
+    ]
+    expect run_command("token-ring.rules --ring 5 --set K=3 --replay report").stdout.lines()[1]
+      == ""
+  })
+}

@@ -32,7 +32,7 @@ pub fn warning(file: Str, program: Program) -> Text? {
   "The report was made on {made_on}, so this replay may differ."
 }
 
-// Returns none unless the line is the heading of a run or a replay.
+// Returns none unless the line is the heading of a run, a check of every start or a replay.
 fn read_subject(line: Str) -> Str? {
   rest = try line.strip_prefix("On ")
   words = try (rest.strip_suffix(", replayed") else without_schedule(rest))
@@ -40,11 +40,15 @@ fn read_subject(line: Str) -> Str? {
   if is_network(parts[0]) and parts[1..].all(is_constant) { words } else { none }
 }
 
-// Takes off an ending such as ", single scheduler, seed 3".
+// Takes off an ending such as ", single scheduler, seed 3" or ", single scheduler, every start".
 fn without_schedule(text: Str) -> Str? {
-  (before, some(seed)) = text.cut_text(" scheduler, seed ") else return none
+  (before, some(starts)) = text.cut_text(" scheduler, ") else return none
   (words, some(scheduler)) = before.cut_last(' ') else return none
-  if Scheduler.from_name(scheduler) is none or seed.to_u64() is none { return none }
+  is_seed = starts.strip_prefix("seed ") is some(seed) and seed.to_u64() is not none
+  if Scheduler.from_name(scheduler) is none or not (is_seed or starts == "every start") {
+    return none
+  }
+
   words.strip_suffix(",")
 }
 

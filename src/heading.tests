@@ -7,6 +7,7 @@ test "a heading's network and constants are read back" {
   (line, words) = each(
     ("On a ring of 5 nodes, K=3, unhelpful scheduler, seed 4", "a ring of 5 nodes, K=3"),
     ("On a tree of 1 node, single scheduler, seed 4294967295", "a tree of 1 node"),
+    ("On a ring of 4 nodes, K=5, simultaneous scheduler, every start", "a ring of 4 nodes, K=5"),
     ("On a graph of 1,200 nodes, a=-1, b_2=0, replayed", "a graph of 1,200 nodes, a=-1, b_2=0"),
   )
   expect warning("{line} \nstate:", token_ring(5, 6))
@@ -28,6 +29,9 @@ test "any other first line is no heading" {
     "On a ring of 5 nodes, K=3, my scheduler, seed 4",
     "On a ring of 5 nodes, K=3, single scheduler, seed unknown",
     "On a ring of 5 nodes, K=3, single scheduler, 6 runs from seed 1",
+    "On a ring of 5 nodes, K=3, every start",
+    "On a ring of 5 nodes, K=3, my scheduler, every start",
+    "On a ring of 5 nodes, K=3, single scheduler, every start but one",
     "# On a ring of 5 nodes, K=3, replayed",
     "\nOn a ring of 5 nodes, K=3, replayed",
   )
@@ -55,7 +59,7 @@ test "whatever heading is written, there's a warning exactly when the setting ha
   made = made_up(shape_seed, constants)
   var changed = copy constants
   changed[name] = value
-  for file in [of_run(made, scheduler, seed), of_replay(made)] {
+  for file in [of_run(made, scheduler, seed), of_every_start(made, scheduler), of_replay(made)] {
     expect warning(file, made) is none
     for other in [made_up(shape_seed, changed), made_up(seed, constants)] {
       is_alike = other.constants == made.constants
