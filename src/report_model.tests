@@ -5,7 +5,7 @@ import server/scenarios { CommandResult, run_command, write_file }
 import ./main
 import ./run { Scheduler }
 import ./samples { search_rows }
-import ./table_model { Algorithm, Cell, Cells, make_up }
+import ./table_model { Algorithm, Cell, Cells, make_up, show_pointer, show_state }
 
 data Case {
   algorithm: Algorithm,
@@ -27,29 +27,9 @@ fn make_case(seed: u32, scheduler: Scheduler) -> Case {
   Case { algorithm, start, scheduler, steps, watch: rng.below(8), search }
 }
 
-// Writes the case's files, and returns the arguments that name its rules and network.
-fn Case.install(self) -> Text {
-  shape = @algorithm.shape
-  write_file("rules", @algorithm.source())
-  write_file("graph", shape.graph_file())
-  match shape.kind {
-    :ring => "rules --ring {shape.size}"
-    :tree(branches) => "rules --tree {shape.size} --branches {branches}"
-    :graph => "rules --graph graph"
-  }
-}
-
 fn Case.options(self) -> Text {
   limits = "--steps {@steps} --watch {@watch} --search {@search}"
   "--start '{show_state(@start)}' --scheduler {@scheduler.name} {limits} --timeline full"
-}
-
-fn show_pointer(cell: Cell) -> Text {
-  if cell.p < 0 { "none" } else { "{cell.p}" }
-}
-
-fn show_state(cells: Cells) -> Text {
-  "x={cells.map(cell => "{cell.x}").join(",")} p={cells.map(show_pointer).join(",")}"
 }
 
 // A run as the model sees it. `movers` has one entry fewer than the others.
@@ -253,7 +233,7 @@ fn Case.cycle_lines(self, walk: Walk) -> List<Text> {
 
 // Returns the run, and what was printed.
 fn Case.check(self, seed: u32) -> (Walk, Text) {
-  subject = @install()
+  subject = @algorithm.install()
   result = run_command("{subject} {@options()} --seed {seed}")
   expect result.stderr == ""
   walk = @algorithm.walk(@start, result.stdout)
@@ -353,7 +333,7 @@ test "trials sum up the runs that the model has checked" (seed: u32, scheduler: 
     case = make_case(seed, scheduler)
     runs = List.filled_by(4, trial => case.check(u32(trial)))
     walks = runs.map(((walk, _)) => walk)
-    result = run_command("{case.install()} {case.options()} --trials 4 --seed 0")
+    result = run_command("{case.algorithm.install()} {case.options()} --trials 4 --seed 0")
     expect result.stdout.lines()[2..].map(row => row.words().list().join(" "))
       == case.summary(walks) + search_rows(runs.map(((_, report)) => report))
     expect result.exit_code == if walks.all(walk => walk.is_good()) { 0 } else { 1 }

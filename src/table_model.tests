@@ -1,6 +1,7 @@
 // A plain model of made-up algorithms on any small network. Each node has a digit x and a pointer
 // p, and looks up its move in a table, by its own digit, the one it points to and those around it.
 import random
+import server/scenarios { write_file }
 import ./shapes { Shape, make_shape }
 
 pub data Cell { x: Int, p: Int }
@@ -18,8 +19,8 @@ pub type Algorithm {
   forgives_rest: Bool,
 }
 
-pub fn make_up(edit rng: random.Rng) -> Algorithm {
-  shape = make_shape(4, edit rng)
+pub fn make_up(edit rng: random.Rng, max_size: Int = 4) -> Algorithm {
+  shape = make_shape(max_size, edit rng)
   busy = rng.between(2, 10)
   only_falls = rng.chance(0.6)  // That rules out cycles, which would hide most other results.
   var actions = List<Action?>()
@@ -64,6 +65,25 @@ pub fn Algorithm.source(self) -> Text {
   source.add("\ndef busy = {busy}\nhealthy: {@forgives_rest} and not any(n in nodes: n.busy)")
   for sum in @healthy_sums { source.add(" or total == {sum}") }
   source
+}
+
+// Writes its files, and returns the arguments that name its rules and network.
+pub fn Algorithm.install(self) -> Text {
+  write_file("rules", @source())
+  write_file("graph", @shape.graph_file())
+  match @shape.kind {
+    :ring => "rules --ring {@shape.size}"
+    :tree(branches) => "rules --tree {@shape.size} --branches {branches}"
+    :graph => "rules --graph graph"
+  }
+}
+
+pub fn show_pointer(cell: Cell) -> Text {
+  if cell.p < 0 { "none" } else { "{cell.p}" }
+}
+
+pub fn show_state(cells: Cells) -> Text {
+  "x={cells.map(cell => "{cell.x}").join(",")} p={cells.map(show_pointer).join(",")}"
 }
 
 pub fn Algorithm.view(self, cells: Cells, node: Int) -> Int {
