@@ -9,6 +9,8 @@ pub type Example { pub readonly kind: Kind, pub readonly replay: Run }
 
 // The run is made just as --replay would make it.
 pub fn Example.new(survey: Survey) -> Example {
+  claim if succeeds { result.replay.history.is_of(survey.states.space.program) }
+
   (kind, path) = choose(survey)
   replay = follow(survey.states.space.program, survey.states.script(path)) catch CannotMove(_) {
     panic("a path has only moves that can be made")

@@ -243,6 +243,8 @@ pub fn Turn.includes(self, node: Node) -> Bool { self is :everyone or self == :o
 
 // What one node's variable would hold after this turn.
 pub fn Snapshot.value_after(self, turn: Turn, variable: Size, node: Node) -> Int {
+  claim result == @next_value(turn, variable, node)
+
   if turn.includes(node) and @moves[node] is some(move) {
     move.values[variable]
   } else {
@@ -334,6 +336,14 @@ pub spec fn Snapshot.leads_to(self, next: State, turn: Turn) -> Bool {
         next.columns[variable][node] == before
       }
     }
+  }
+}
+
+pub spec fn Snapshot.next_value(self, turn: Turn, variable: Int, node: Int) -> Int {
+  if @move_made(node, turn) is some(move) {
+    move.values.get(variable) else 0
+  } else {
+    @state.value(variable, node)
   }
 }
 

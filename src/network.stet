@@ -7,11 +7,18 @@ type Shape = ring | tree(parents: List<Node?>) | other
 
 pub type Network { links: List<List<Node>>, shape: Shape }
   claim every neighbors in @links { neighbors.is_sorted() }, go_both_ways(@links)
+  claim every neighbors in @links { has_no_repeats(neighbors) }
   // A node's `left`, `right` and `parent` are among its neighbors.
   claim if @shape is :ring {
     every node, neighbors in @links { neighbors.has(Node((node + 1) % @links.size)) }
   }
   claim if @shape is :tree(parents) { are_linked(parents, @links) }
+
+pub spec fn has_no_repeats(nodes: [Node]) -> Bool {
+  every later, node in nodes {
+    every earlier in 0..later { nodes[earlier] != node }
+  }
+}
 
 spec fn has_link(links: [List<Node>], from: Int, to: Int) -> Bool {
   0 <= from < links.size and any neighbor in links[from] { neighbor == to }
@@ -168,6 +175,7 @@ fn from_edges(size: Size, edges: [(Node, Node)]) -> Network {
 
 fn link(size: Size, edges: [(Node, Node)]) -> List<List<Node>> {
   claim result.size == size, every neighbors in result { neighbors.is_sorted() }
+  claim every neighbors in result { has_no_repeats(neighbors) }
 
   // Two nodes are linked exactly when an edge joins them.
   claim every (a, b) in edges { has_link(result, a, b) and has_link(result, b, a) }

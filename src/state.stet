@@ -1,6 +1,6 @@
 // The variables that each node has, and the values that they hold across a network.
 import random
-import ./network { Network, Node, parse_node }
+import ./network { Network, Node, has_no_repeats, parse_node }
 
 // Every value is an Int. A truth value is 0 or 1, a choice is its position in the declaration, and
 // a node is its number.
@@ -51,7 +51,7 @@ pub fn Domain.allows(self, value: Int, neighbors: [Node]) -> Bool {
 }
 
 // What a declaration means. Claims use this and not `allows`, so that a slip there can't hide.
-spec fn Domain.has(self, value: Int, neighbors: [Node]) -> Bool {
+pub spec fn Domain.has(self, value: Int, neighbors: [Node]) -> Bool {
   match self {
     :numbers(low, high) => not (value < low or value > high)
     :truth => value is 0 | 1
@@ -64,6 +64,10 @@ spec fn Domain.has(self, value: Int, neighbors: [Node]) -> Bool {
 pub spec fn State.fits(self, variables: [Variable], network: Network) -> Bool {
   @columns.size == variables.size
     and every at, column in @columns { variables[at].domain.allows_column(column, network) }
+}
+
+pub spec fn State.value(self, variable: Int, node: Int) -> Int {
+  if 0 <= variable < @columns.size { @columns[variable].get(node) else 0 } else { 0 }
 }
 
 spec fn Domain.allows_column(self, column: [Int], network: Network) -> Bool {
@@ -104,6 +108,8 @@ fn Domain.read(self, word: Str) -> Int? {
 
 // How many values it allows at a node that has these neighbors.
 pub fn Domain.size(self, neighbors: [Node]) -> Int {
+  claim result == @count(neighbors)
+
   match self {
     :numbers(low, high) => high - low + 1
     :truth => 2
@@ -114,6 +120,9 @@ pub fn Domain.size(self, neighbors: [Node]) -> Int {
 
 // Counts through those values from the lowest, so none comes before any neighbor.
 pub fn Domain.value_at(self, position: Int, neighbors: [Node]) -> Int {
+  proved require 0 <= position < @count(neighbors), has_no_repeats(neighbors)
+  claim @has(result, neighbors), @rank(result, neighbors) == position
+
   match self {
     :numbers(low, _) => low + position
     :truth | :choices(_) => position
@@ -122,11 +131,37 @@ pub fn Domain.value_at(self, position: Int, neighbors: [Node]) -> Int {
 }
 
 pub fn Domain.position(self, value: Int, neighbors: [Node]) -> Int {
+  claim result == @rank(value, neighbors)
+
   match self {
     :numbers(low, _) => value - low
     :truth | :choices(_) => value
-    :neighbor => neighbors.partition_point(neighbor => neighbor <= value)
+    :neighbor => if neighbors.find_where(node => node == value) is some(at) { at + 1 } else { 0 }
   }
+}
+
+pub spec fn Domain.count(self, neighbors: [Node]) -> Int {
+  match self {
+    :numbers(low, high) => high - low + 1
+    :truth => 2
+    :choices(names) => names.size
+    :neighbor => neighbors.size + 1
+  }
+}
+
+pub spec fn Domain.rank(self, value: Int, neighbors: [Node]) -> Int {
+  match self {
+    :numbers(low, _) => value - low
+    :truth | :choices(_) => value
+    :neighbor => if neighbors.find_where(node => node == value) is some(at) { at + 1 } else { 0 }
+  }
+}
+
+// Each value that a declaration allows has a position of its own.
+pub proof fn ranks_apart(domain: Domain, a: Int, b: Int, neighbors: [Node]) {
+  require domain.has(a, neighbors), domain.has(b, neighbors)
+  claim 0 <= domain.rank(a, neighbors) < domain.count(neighbors)
+  claim (domain.rank(a, neighbors) == domain.rank(b, neighbors)) == (a == b)
 }
 
 fn Domain.pick(self, neighbors: [Node], edit rng: random.Rng) -> Int {

@@ -16,6 +16,10 @@ pub type StateGraph {
 
 // Fails with the fault of the first state that has one.
 pub fn StateGraph.new(program: Program, scheduler: Scheduler) -> StateGraph {
+  claim if succeeds {
+    identical(result.space.program, program) and result.scheduler == scheduler
+  }
+
   space = Space(program)
   var links = Graph(), health = List<Bool>(), costs = List<Size>()
   for number in 0..space.size {
@@ -46,6 +50,8 @@ pub fn StateGraph.size(self) -> Size { @space.size }
 
 // The script that goes through these states, with the lowest node wherever there's a choice.
 pub fn StateGraph.script(self, path: [Int]) -> Script {
+  claim if succeeds { @space.program.allows(result.start) }
+
   var taken = List<Turn>()
   for at in 1..path.size {
     now = Snapshot(@space.program, @space.state(path[at - 1]))

@@ -26,6 +26,8 @@ pub type Survey {
 }
 
 pub fn Survey.new(take states: StateGraph) -> Survey {
+  claim identical(result.states, old states)
+
   components = states.links.strongly_connected_components()
   relapse = risk(states, components, :relapse)
   cycle = risk(states, components, :cycle)
