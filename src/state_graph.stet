@@ -4,7 +4,8 @@ import ./moves { Snapshot, Turn }
 import ./program { Program }
 import ./run { Scheduler }
 import ./script { Script }
-import ./space { Space }
+import ./space { Space, max_states }
+import ./state { State }
 
 pub type StateGraph {
   pub readonly space: Space,
@@ -12,6 +13,51 @@ pub type StateGraph {
   pub readonly links: Graph,  // A state's links are in the order of the nodes that move.
   pub readonly health: List<Bool>,
   pub readonly costs: List<Size>,  // How many moves there are in one step from each state.
+  pub readonly snapshots: ProofOnly<List<Snapshot>>,  // Every state, for proofs to speak of.
+}
+  claim @snapshots.size == @space.size, @links.node_count == @space.size
+  claim every number, now in @snapshots {
+    now.is_of(@space.program) and @space.number_of(now.state) == number
+  }
+  claim @health == @snapshots.map(now => now.is_healthy)
+  claim @costs == @snapshots.map(now => cost(@scheduler, now))
+  // One state links to another exactly when a step of this kind leads there.
+  claim every from, now in @snapshots { links_steps(@links, from, now, @space, @scheduler) }
+
+pub spec fn has_link(links: Graph, from: Int, to: Int) -> Bool {
+  0 <= from < links.node_count and any edge in links.first_edge(from)..links.first_edge(from + 1) {
+    links.targets.get(edge) is some(target) and target == to
+  }
+}
+
+// Whether it's this scheduler's kind of turn, and some node would move.
+pub spec fn can_take(scheduler: Scheduler, now: Snapshot, turn: Turn) -> Bool {
+  (turn is :everyone) == (scheduler is :simultaneous) and now.count_movers(turn) > 0
+}
+
+pub spec fn is_step(scheduler: Scheduler, now: Snapshot, next: State) -> Bool {
+  any turn: Turn { can_take(scheduler, now, turn) and now.leads_to(next, turn) }
+}
+
+spec fn cost(scheduler: Scheduler, now: Snapshot) -> Int {
+  if scheduler is :simultaneous { now.count_movers(:everyone) } else { 1 }
+}
+
+spec fn links_steps(
+  links: Graph,
+  from: Int,
+  now: Snapshot,
+  space: Space,
+  scheduler: Scheduler,
+) -> Bool {
+  (every to: Int {
+    if has_link(links, from, to) { 0 <= to < space.size }
+  })
+    and every next: State {
+      if space.program.allows(next) {
+        has_link(links, from, space.number_of(next)) == is_step(scheduler, now, next)
+      }
+    }
 }
 
 // Fails with the fault of the first state that has one.
@@ -22,24 +68,77 @@ pub fn StateGraph.new(program: Program, scheduler: Scheduler) -> StateGraph {
 
   space = Space(program)
   var links = Graph(), health = List<Bool>(), costs = List<Size>()
+  spec var snapshots: [Snapshot] = []
   for number in 0..space.size {
+    invariant snapshots.size == number,
+      links.node_count == number,
+      links.first_edge(number) == links.targets.size
+    invariant health == snapshots.map(then => then.is_healthy)
+    invariant costs == snapshots.map(then => cost(scheduler, then))
+    invariant every at, then in snapshots {
+      then.is_of(program) and space.number_of(then.state) == at
+    }
+
+    invariant every from, then in snapshots { links_steps(links, from, then, space, scheduler) }
+
     now = Snapshot(program, space.state(number))
-
-    // Any number of nodes may have a move that changes nothing, and one link does for them all.
-    var successors = List<Int>()
-    for turn in turns(now, scheduler) { successors.push_unique(space.number_after(now, turn)) }
-
-    links.add_all(successors)
-    links.end_node()
+    spec snapshots = snapshots + [now]
+    add_node(edit links, successors(space, now, scheduler))
     health.push(now.is_healthy)
     costs.push(if scheduler is :simultaneous { now.movers(:everyone).size } else { 1 })
   }
 
-  StateGraph { space, scheduler, links, health, costs }
+  StateGraph { space, scheduler, links, health, costs, snapshots: proof_only(snapshots) }
+}
+
+fn add_node(edit links: Graph, successors: [Int]) {
+  proved require links.first_edge(links.node_count) == links.targets.size
+  proved require every to in successors { 0 <= to < max_states }
+  claim links.node_count == old links.node_count + 1
+  claim links.first_edge(links.node_count) == links.targets.size
+  claim every from in 0..old links.node_count {
+    every to: Int { has_link(links, from, to) == has_link(old links, from, to) }
+  }
+
+  claim every to: Int {
+    has_link(links, old links.node_count, to) == successors.has(to)
+  }
+
+  for to in successors { links.add(to) }
+  links.end_node()
+}
+
+fn successors(space: Space, now: Snapshot, scheduler: Scheduler) -> List<Int> {
+  proved require now.is_of(space.program)
+  claim every to in result { 0 <= to < space.size }
+  claim every next: State {
+    if space.program.allows(next) {
+      result.has(space.number_of(next)) == is_step(scheduler, now, next)
+    }
+  }
+
+  // Any number of nodes may have a move that changes nothing, and one link does for them all.
+  var numbers = List<Int>()
+  choices = turns(now, scheduler)
+  for at, turn in choices {
+    invariant every to in numbers { 0 <= to < space.size }
+    invariant every next: State {
+      if space.program.allows(next) {
+        numbers.has(space.number_of(next))
+          == any taken in choices[..at] { now.leads_to(next, taken) }
+      }
+    }
+
+    numbers.push_unique(space.number_after(now, turn))
+  }
+
+  numbers
 }
 
 // The turns that the scheduler could take, with the lowest node first.
 fn turns(now: Snapshot, scheduler: Scheduler) -> List<Turn> {
+  claim every turn: Turn { result.has(turn) == can_take(scheduler, now, turn) }
+
   match scheduler {
     :single | :unhelpful => now.movers(:everyone).map(node => Turn.one(node))
     :simultaneous => if now.is_at_rest() { [] } else { [:everyone] }
