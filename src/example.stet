@@ -30,7 +30,7 @@ fn choose(survey: Survey) -> (Kind, List<Int>) {
 
   if survey.deadlock.first_site is some(site) { return (:deadlock, [site]) }
   if survey.relapse.first_site is some(site) {
-    next = states.links.successors(site).first_where(at => not states.health[at])
+    next = states.successors(site).first_where(at => not states.health[at])
       else panic("the state can relapse")
     return (:relapse, [site, next])
   }
@@ -46,7 +46,7 @@ fn slowest_path(survey: Survey, moves: Int) -> List<Int> {
   var path: List<Int> = [at], left = moves
   while not states.health[at] {
     left -= states.costs[at]
-    at = states.links.successors(at).first_where(next => survey.efforts[next]?.moves == left)
+    at = states.successors(at).first_where(next => survey.efforts[next]?.moves == left)
       else panic("some successor takes the rest of the moves")
     path.push(at)
   }

@@ -239,6 +239,12 @@ proof fn moves_alone(now: Snapshot, picked: Node, size: Int) {
   if size > 0 { moves_alone(now, picked, size - 1) }
 }
 
+pub proof fn one_mover(now: Snapshot, turn: Turn) {
+  claim turn is :everyone or now.count_movers(turn) <= 1
+
+  if turn is :one(picked) { moves_alone(now, picked, now.moves.size) }
+}
+
 pub fn Turn.includes(self, node: Node) -> Bool { self is :everyone or self == :one(node) }
 
 // What one node's variable would hold after this turn.

@@ -21,6 +21,7 @@ pub type StateGraph {
   }
   claim @health == @snapshots.map(now => now.is_healthy)
   claim @costs == @snapshots.map(now => cost(@scheduler, now))
+  claim every to in @links.targets { to < @space.size }
   // One state links to another exactly when a step of this kind leads there.
   claim every from, now in @snapshots { links_steps(@links, from, now, @space, @scheduler) }
 
@@ -50,14 +51,11 @@ spec fn links_steps(
   space: Space,
   scheduler: Scheduler,
 ) -> Bool {
-  (every to: Int {
-    if has_link(links, from, to) { 0 <= to < space.size }
-  })
-    and every next: State {
-      if space.program.allows(next) {
-        has_link(links, from, space.number_of(next)) == is_step(scheduler, now, next)
-      }
+  every next: State {
+    if space.program.allows(next) {
+      has_link(links, from, space.number_of(next)) == is_step(scheduler, now, next)
     }
+  }
 }
 
 // Fails with the fault of the first state that has one.
@@ -79,6 +77,7 @@ pub fn StateGraph.new(program: Program, scheduler: Scheduler) -> StateGraph {
       then.is_of(program) and space.number_of(then.state) == at
     }
 
+    invariant every to in links.targets { to < space.size }
     invariant every from, then in snapshots { links_steps(links, from, then, space, scheduler) }
 
     now = Snapshot(program, space.state(number))
@@ -96,6 +95,7 @@ fn add_node(edit links: Graph, successors: [Int]) {
   proved require every to in successors { 0 <= to < max_states }
   claim links.node_count == old links.node_count + 1
   claim links.first_edge(links.node_count) == links.targets.size
+  claim every to in links.targets { (old links).targets.has(to) or successors.has(Int(to)) }
   claim every from in 0..old links.node_count {
     every to: Int { has_link(links, from, to) == has_link(old links, from, to) }
   }
@@ -146,6 +146,17 @@ fn turns(now: Snapshot, scheduler: Scheduler) -> List<Turn> {
 }
 
 pub fn StateGraph.size(self) -> Size { @space.size }
+
+pub fn StateGraph.successors(self, from: Size) -> [u32] {
+  claim every to in result { to < @size() and has_link(@links, from, to) }
+  claim every to: Int {
+    if has_link(@links, from, to) {
+      any next in result { next == to }
+    }
+  }
+
+  @links.successors(from)
+}
 
 // The script that goes through these states, with the lowest node wherever there's a choice.
 pub fn StateGraph.script(self, path: [Int]) -> Script {

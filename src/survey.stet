@@ -1,7 +1,12 @@
 // What can come of each start: the troubles that a run from it can meet, or else the most that its
 // recovery can take.
+part proofs/survey
+
 import graph { Components }
-import ./state_graph { StateGraph }
+import ./history { History }
+import ./moves { Snapshot, Turn, one_mover }
+import ./space { numbers_apart }
+import ./state_graph { StateGraph, can_take, has_link, is_step }
 
 // A trouble's sites are the states where it happens.
 pub type Trouble =
@@ -15,7 +20,7 @@ pub data Risk {
 }
 
 // The most moves and the most steps until recovery, which different runs may take.
-pub data Effort { moves: Int = 0, steps: Int = 0 }
+pub data Effort { moves: Size = 0, steps: Size = 0 }
 
 pub type Survey {
   pub readonly states: StateGraph,
@@ -24,6 +29,7 @@ pub type Survey {
   pub readonly deadlock: Risk,
   pub readonly efforts: List<Effort?>,  // A start has one if it must recover.
 }
+  claim are_upheld(@efforts, @states)
 
 pub fn Survey.new(take states: StateGraph) -> Survey {
   claim identical(result.states, old states)
@@ -40,14 +46,15 @@ pub fn Survey.new(take states: StateGraph) -> Survey {
     efforts[start] = effort_from(states, start, efforts)
   }
 
+  if not check_efforts(states, efforts) { panic("a start with no trouble must recover") }
   Survey { states, relapse, cycle, deadlock, efforts }
 }
 
 fn risk(states: StateGraph, components: Components, trouble: Trouble) -> Risk {
   is_site = List.filled_by(states.size(), at => match trouble {
-    :relapse => states.health[at] and states.links.successors(at).any(to => not states.health[to])
+    :relapse => states.health[at] and states.successors(at).any(to => not states.health[to])
     :cycle => not states.health[at] and states.links.is_on_cycle(components, at)
-    :deadlock => not states.health[at] and states.links.successors(at).is_empty()
+    :deadlock => not states.health[at] and states.successors(at).is_empty()
   })
 
   Risk { first_site: is_site.find(true), starts: states.links.ancestors(is_site) }
@@ -57,7 +64,7 @@ fn effort_from(states: StateGraph, start: Size, efforts: [Effort?]) -> Effort {
   var most = Effort {}
   if states.health[start] { return most }
 
-  for next in states.links.successors(start) {
+  for next in states.successors(start) {
     rest = efforts[next] else panic("a successor's effort is worked out first")
     most = most.max(Effort { moves: states.costs[start] + rest.moves, steps: 1 + rest.steps })
   }
@@ -65,14 +72,86 @@ fn effort_from(states: StateGraph, start: Size, efforts: [Effort?]) -> Effort {
   most
 }
 
+// Tests each effort against those one step on, which is enough for `must_recover`.
+fn check_efforts(states: StateGraph, efforts: [Effort?]) -> Bool {
+  proved require efforts.size == states.size()
+  claim if result { are_upheld(efforts, states) }
+
+  for start, found in efforts {
+    if found is some(effort) and not check_effort(states, efforts, start, effort) { return false }
+  }
+
+  true
+}
+
+fn check_effort(states: StateGraph, efforts: [Effort?], start: Size, effort: Effort) -> Bool {
+  proved require efforts.size == states.size(), start < efforts.size
+  claim if result { is_upheld(effort, start, efforts, states) }
+
+  successors = states.successors(start)
+  if states.health[start] {
+    return successors.all(next => states.health[next] and efforts[next] is not none)
+  }
+
+  prove if successors.first() is some(next) {
+    next < efforts.size and has_link(states.links, start, next)
+  }
+
+  not successors.is_empty() and successors.all(next => {
+    efforts[next] is some(rest)
+      and effort.moves >= states.costs[start] + rest.moves
+      and effort.steps > rest.steps
+  })
+}
+
 fn Effort.max(self, other: Effort) -> Effort {
   Effort { moves: max(@moves, other.moves), steps: max(@steps, other.steps) }
+}
+
+// No run from a start that has an effort relapses, repeats an unhealthy state or gets stuck. Nor
+// does it take a step from an unhealthy state once it has used the effort's moves or steps.
+pub proof fn must_recover(survey: Survey, history: History, effort: Effort) {
+  spec states = survey.states
+
+  require history.is_of(states.space.program)
+  require every turn in history.turns { (turn is :everyone) == (states.scheduler is :simultaneous) }
+  require survey.efforts.get(states.space.number_of(history.start)) is some(some(found))
+    and found == effort
+
+  claim every step in 0..history.step() {
+    history.health[step + 1] or not history.health[step]
+  } by {
+    many_steps(survey, history, 0, step)
+    one_step(survey, history, step)
+  }
+
+  claim every step in 0..=history.step() { not history.repeats_at(step) } by {
+    never_repeats(survey, history, step)
+  }
+
+  claim history.now.is_healthy or any move in history.now.moves { move is not none } by {
+    many_steps(survey, history, 0, history.step())
+    same_state(states, history.now)
+    rests_unlinked(states, states.space.number_of(history.now.state))
+  }
+
+  claim every step in 0..history.step() {
+    history.health[step] or (step + 1 <= effort.steps and history.moves[step + 1] <= effort.moves)
+  } by {
+    many_steps(survey, history, 0, step + 1)
+  }
 }
 
 pub fn Survey.is_good(self) -> Bool { @efforts.all(effort => effort is not none) }
 
 // The most that any start which must recover can take, or none if there's no such start.
 pub fn Survey.worst_effort(self) -> Effort? {
+  claim every found in @efforts {
+    if found is some(effort) {
+      result is some(worst) and effort.moves <= worst.moves and effort.steps <= worst.steps
+    }
+  }
+
   var worst: Effort? = none
   for found in @efforts {
     if found is some(effort) { worst = effort.max(worst else effort) }

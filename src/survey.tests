@@ -51,3 +51,14 @@ test "the most steps may come from another start than the most moves" {
   expect survey.worst_effort() == Effort { moves: 5, steps: 3 }
   expect not survey.efforts.has(Effort { moves: 5, steps: 3 })
 }
+
+test "the check refuses an effort that's too low, or is for a start with trouble" {
+  rules = walker([1, 2, none, none, 4, 0], "x == 2 or x == 5")
+  states = StateGraph(rules, :single)
+  var efforts = Survey(states).efforts
+  expect check_efforts(states, efforts)
+
+  (start, moves, steps) = each((0, 1, 2), (0, 2, 1), (3, 9, 9), (4, 9, 9), (5, 9, 9))
+  efforts[start] = Effort { moves, steps }
+  expect not check_efforts(states, efforts)
+}
