@@ -24,6 +24,7 @@ pub type StateGraph {
   claim every to in @links.targets { to < @space.size }
   // One state links to another exactly when a step of this kind leads there.
   claim every from, now in @snapshots { links_steps(@links, from, now, @space, @scheduler) }
+  claim every from, now in @snapshots { links_if_moving(@links, from, now, @space.size) }
 
 pub spec fn has_link(links: Graph, from: Int, to: Int) -> Bool {
   0 <= from < links.node_count and any edge in links.first_edge(from)..links.first_edge(from + 1) {
@@ -58,6 +59,10 @@ spec fn links_steps(
   }
 }
 
+spec fn links_if_moving(links: Graph, from: Int, now: Snapshot, size: Int) -> Bool {
+  (any move in now.moves { move is not none }) == any to in 0..size { has_link(links, from, to) }
+}
+
 // Fails with the fault of the first state that has one.
 pub fn StateGraph.new(program: Program, scheduler: Scheduler) -> StateGraph {
   claim if succeeds {
@@ -79,10 +84,13 @@ pub fn StateGraph.new(program: Program, scheduler: Scheduler) -> StateGraph {
 
     invariant every to in links.targets { to < space.size }
     invariant every from, then in snapshots { links_steps(links, from, then, space, scheduler) }
+    invariant every from, then in snapshots { links_if_moving(links, from, then, space.size) }
 
     now = Snapshot(program, space.state(number))
     spec snapshots = snapshots + [now]
-    add_node(edit links, successors(space, now, scheduler))
+    targets = successors(space, now, scheduler)
+    add_node(edit links, targets)
+    prove if targets.first() is some(to) { has_link(links, number, to) }
     health.push(now.is_healthy)
     costs.push(if scheduler is :simultaneous { now.movers(:everyone).size } else { 1 })
   }
@@ -111,6 +119,7 @@ fn add_node(edit links: Graph, successors: [Int]) {
 fn successors(space: Space, now: Snapshot, scheduler: Scheduler) -> List<Int> {
   proved require now.is_of(space.program)
   claim every to in result { 0 <= to < space.size }
+  claim result.is_empty() == every move in now.moves { move is none }
   claim every next: State {
     if space.program.allows(next) {
       result.has(space.number_of(next)) == is_step(scheduler, now, next)
@@ -121,6 +130,7 @@ fn successors(space: Space, now: Snapshot, scheduler: Scheduler) -> List<Int> {
   var numbers = List<Int>()
   choices = turns(now, scheduler)
   for at, turn in choices {
+    invariant numbers.is_empty() == (at == 0)
     invariant every to in numbers { 0 <= to < space.size }
     invariant every next: State {
       if space.program.allows(next) {
@@ -138,6 +148,7 @@ fn successors(space: Space, now: Snapshot, scheduler: Scheduler) -> List<Int> {
 // The turns that the scheduler could take, with the lowest node first.
 fn turns(now: Snapshot, scheduler: Scheduler) -> List<Turn> {
   claim every turn: Turn { result.has(turn) == can_take(scheduler, now, turn) }
+  claim result.is_empty() == every move in now.moves { move is none }
 
   match scheduler {
     :single | :unhelpful => now.movers(:everyone).map(node => Turn.one(node))

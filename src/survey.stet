@@ -2,9 +2,9 @@
 // recovery can take.
 part proofs/survey
 
-import graph { Components }
+import graph { Components, Graph }
 import ./history { History }
-import ./moves { Snapshot, Turn, one_mover }
+import ./moves { Snapshot, one_mover }
 import ./space { numbers_apart }
 import ./state_graph { StateGraph, can_take, has_link, is_step }
 
@@ -15,7 +15,7 @@ pub type Trouble =
   | deadlock  // An unhealthy state in which no node can move.
 
 pub data Risk {
-  first_site: Size?,
+  first_site: Int?,
   starts: List<Bool>,  // Whether some run from each start meets the trouble.
 }
 
@@ -30,14 +30,51 @@ pub type Survey {
   pub readonly efforts: List<Effort?>,  // A start has one if it must recover.
 }
   claim are_upheld(@efforts, @states)
+  claim @relapse.is_real(@states, :relapse),
+    @cycle.is_real(@states, :cycle),
+    @deadlock.is_real(@states, :deadlock)
+
+spec fn Risk.is_real(self, states: StateGraph, trouble: Trouble) -> Bool {
+  @starts.size == states.space.size and every start, is_at_risk in @starts {
+    if is_at_risk { can_meet(states, start, trouble) }
+  }
+}
+
+// The numbers of the states that a run passes.
+spec data Walk { path: List<Int> }
+
+spec fn can_meet(states: StateGraph, start: Int, trouble: Trouble) -> Bool {
+  any walk: Walk {
+    walk.path.first() == start and is_run(states, walk.path) and ends_in(states, walk.path, trouble)
+  }
+}
+
+spec fn is_run(states: StateGraph, path: [Int]) -> Bool {
+  (every at in path { 0 <= at < states.space.size }) and every step in 1..path.size {
+    is_step(states.scheduler, states.snapshots[path[step - 1]], states.snapshots[path[step]].state)
+  }
+}
+
+spec fn ends_in(states: StateGraph, path: [Int], trouble: Trouble) -> Bool {
+  require is_run(states, path), path.size > 0
+
+  earlier = path[..path.size - 1]
+  last = path[path.size - 1]
+  not states.snapshots[last].is_healthy and match trouble {
+    :relapse => earlier.last() is some(before) and states.snapshots[before].is_healthy
+    :cycle => earlier.has(last)
+    :deadlock => every move in states.snapshots[last].moves { move is none }
+  }
+}
 
 pub fn Survey.new(take states: StateGraph) -> Survey {
   claim identical(result.states, old states)
 
   components = states.links.strongly_connected_components()
-  relapse = risk(states, components, :relapse)
-  cycle = risk(states, components, :cycle)
-  deadlock = risk(states, components, :deadlock)
+  backward = states.links.reversed()
+  relapse = risk(states, backward, components, :relapse)
+  cycle = risk(states, backward, components, :cycle)
+  deadlock = risk(states, backward, components, :deadlock)
 
   // An unhealthy state with no trouble is on no cycle, so it comes after all of its successors.
   var efforts = List<Effort?>.filled(states.size(), none)
@@ -50,14 +87,60 @@ pub fn Survey.new(take states: StateGraph) -> Survey {
   Survey { states, relapse, cycle, deadlock, efforts }
 }
 
-fn risk(states: StateGraph, components: Components, trouble: Trouble) -> Risk {
-  is_site = List.filled_by(states.size(), at => match trouble {
-    :relapse => states.health[at] and states.successors(at).any(to => not states.health[to])
-    :cycle => not states.health[at] and states.links.is_on_cycle(components, at)
-    :deadlock => not states.health[at] and states.successors(at).is_empty()
-  })
+// `backward` has each link the other way round.
+fn risk(states: StateGraph, backward: Graph, components: Components, trouble: Trouble) -> Risk {
+  claim result.is_real(states, trouble)
 
-  Risk { first_site: is_site.find(true), starts: states.links.ancestors(is_site) }
+  var sites = List<Int>()
+  for at in 0..states.size() {
+    is_site = match trouble {
+      :relapse => states.health[at] and states.successors(at).any(to => not states.health[to])
+      :cycle => not states.health[at] and states.links.is_on_cycle(components, at)
+      :deadlock => not states.health[at] and states.successors(at).is_empty()
+    }
+
+    if is_site { sites.push(at) }
+  }
+
+  // Starts are ranked as a search back from the sites finds them, so each leads to a lower rank.
+  var ranks = List<u32?>.filled(states.size(), none)
+
+  // allow(slow-guard): it checks each site once.
+  for rank, start in backward.reachable(sites) { ranks[start] = u32(rank) }
+  if not check_ranks(states, trouble, ranks) { panic("a start at risk leads to the trouble") }
+
+  prove every start, rank in ranks { rank is none or can_meet(states, start, trouble) } by {
+    if rank is not none {
+      ranks_lead_there(states, trouble, ranks, [start], range_list(0, ranks.size))
+    }
+  }
+
+  Risk { first_site: sites.first(), starts: ranks.map(rank => rank is not none) }
+}
+
+// Tests that each ranked start is at the trouble, or has a step towards it. That an unhealthy state
+// is on a cycle needs no test: a run that can always reach another has to repeat one.
+fn check_ranks(states: StateGraph, trouble: Trouble, ranks: [u32?]) -> Bool {
+  proved require ranks.size == states.size()
+  claim if result { are_ranked(ranks, states, trouble) }
+
+  for start, found in ranks {
+    if found is some(rank) and not check_rank(states, trouble, ranks, start, rank) { return false }
+  }
+
+  true
+}
+
+fn check_rank(states: StateGraph, trouble: Trouble, ranks: [u32?], start: Size, rank: u32) -> Bool {
+  proved require ranks.size == states.size(), start < ranks.size
+  claim if result { way_on(states, trouble, ranks, start, rank) }
+
+  successors = states.successors(start)
+  successors.any(next => ranks[next] is some(lower) and lower < rank) or match trouble {
+    :relapse => states.health[start] and successors.any(next => not states.health[next])
+    :cycle => not states.health[start] and successors.any(next => ranks[next] is not none)
+    :deadlock => not states.health[start] and successors.is_empty()
+  }
 }
 
 fn effort_from(states: StateGraph, start: Size, efforts: [Effort?]) -> Effort {
@@ -132,7 +215,6 @@ pub proof fn must_recover(survey: Survey, history: History, effort: Effort) {
   claim history.now.is_healthy or any move in history.now.moves { move is not none } by {
     many_steps(survey, history, 0, history.step())
     same_state(states, history.now)
-    rests_unlinked(states, states.space.number_of(history.now.state))
   }
 
   claim every step in 0..history.step() {

@@ -62,3 +62,11 @@ test "the check refuses an effort that's too low, or is for a start with trouble
   efforts[start] = Effort { moves, steps }
   expect not check_efforts(states, efforts)
 }
+
+test "the check refuses a start that's ranked for a trouble which it can't meet" {
+  rules = walker([1, 2, 1, 4, none], "x == 1 or x == 2 or x == 4")
+  states = StateGraph(rules, :single)
+  trouble = each(Trouble.all)
+  ranks = List.filled_by(5, _ => each<u32?>(none, 0, 1))
+  expect check_ranks(states, trouble, ranks) == ranks.all(rank => rank is none)
+}

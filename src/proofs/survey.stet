@@ -48,22 +48,6 @@ proof fn same_state(states: StateGraph, now: Snapshot) {
   numbers_apart(states.space, now.state, states.snapshots[number].state)
 }
 
-// A state in which no node can move has no links.
-proof fn rests_unlinked(states: StateGraph, from: Int) {
-  require 0 <= from < states.space.size
-
-  spec now = states.snapshots[from]
-  claim if every move in now.moves { move is none } {
-    every to in 0..states.space.size { not has_link(states.links, from, to) }
-  }
-
-  if every move in now.moves { move is none } {
-    prove every turn: Turn { now.count_movers(turn) == 0 }
-    prove every to, next in states.snapshots { not is_step(states.scheduler, now, next.state) }
-    prove every to, next in states.snapshots { not has_link(states.links, from, to) }
-  }
-}
-
 proof fn one_step(survey: Survey, history: History, step: Int) {
   require is_run_of(survey, history), 0 <= step < history.turns.size
   claim if effort_at(survey, history, step) is some(effort) {
@@ -127,5 +111,103 @@ proof fn never_repeats(survey: Survey, history: History, step: Int) {
     one_step(survey, history, step - 1)
     same_state(survey.states, history.trail[earlier])
     same_state(survey.states, history.trail[step])
+  }
+}
+
+spec fn are_ranked(ranks: [u32?], states: StateGraph, trouble: Trouble) -> Bool {
+  ranks.size == states.space.size and every start, found in ranks {
+    if found is some(rank) { way_on(states, trouble, ranks, start, rank) }
+  }
+}
+
+spec fn way_on(states: StateGraph, trouble: Trouble, ranks: [u32?], start: Int, rank: Int) -> Bool {
+  require ranks.size == states.space.size, 0 <= start < ranks.size
+
+  if trouble is :deadlock
+      and not states.health[start]
+      and every next in 0..ranks.size { not has_link(states.links, start, next) } {
+    return true
+  }
+
+  any next in 0..ranks.size {
+    has_link(states.links, start, next) and is_progress(states, trouble, ranks, start, rank, next)
+  }
+}
+
+spec fn is_progress(
+  states: StateGraph,
+  trouble: Trouble,
+  ranks: [u32?],
+  start: Int,
+  rank: Int,
+  next: Int,
+) -> Bool {
+  require ranks.size == states.space.size, 0 <= start < ranks.size, 0 <= next < ranks.size
+
+  (ranks[next] is some(lower) and lower < rank)
+    or (trouble is :relapse and states.health[start] and not states.health[next])
+    or (trouble is :cycle and not states.health[start] and ranks[next] is not none)
+}
+
+proof fn is_witness(states: StateGraph, path: [Int], trouble: Trouble) {
+  require path.size > 0, is_run(states, path), ends_in(states, path, trouble)
+  claim can_meet(states, path[0], trouble)
+
+  walk = Walk { path }
+  prove walk.path.first() == path[0]
+    and is_run(states, walk.path)
+    and ends_in(states, walk.path, trouble)
+}
+
+proof fn one_longer(states: StateGraph, path: [Int], next: Int) {
+  require path.size > 0, is_run(states, path), 0 <= next < states.space.size
+  require has_link(states.links, path[path.size - 1], next)
+  claim is_run(states, path + [next])
+
+  prove is_step(
+    states.scheduler,
+    states.snapshots[path[path.size - 1]],
+    states.snapshots[next].state,
+  )
+}
+
+// Makes the path longer until it ends in the trouble. Each step lowers the rank, or else uses up
+// one of the unhealthy states that the path hasn't left yet.
+proof fn ranks_lead_there(
+  states: StateGraph,
+  trouble: Trouble,
+  ranks: [u32?],
+  path: [Int],
+  unseen: [Int],
+) {
+  require path.size > 0, is_run(states, path), are_ranked(ranks, states, trouble)
+  require ranks[path[path.size - 1]] is not none
+  require every at in 0..ranks.size { unseen.has(at) or path[..path.size - 1].has(at) }
+  decreases (unseen.size, Int(ranks[path[path.size - 1]] else 0))
+  claim can_meet(states, path[0], trouble)
+
+  last = path[path.size - 1]
+  rank = ranks[last] else return
+  prove way_on(states, trouble, ranks, last, rank)
+  if trouble is :cycle and not states.health[last] and path[..path.size - 1].has(last) {
+    is_witness(states, path, trouble)
+  } else if range_list(0, ranks.size).first_where(
+    next => has_link(states.links, last, next)
+      and is_progress(states, trouble, ranks, last, rank, next)
+  ) is some(next) {
+    one_longer(states, path, next)
+    prove (path + [next])[..path.size] == path
+    if ranks[next] is some(lower) and lower < rank {
+      ranks_lead_there(states, trouble, ranks, path + [next], unseen)
+    } else if trouble is :relapse {
+      is_witness(states, path + [next], trouble)
+    } else {
+      prove unseen.has(last)
+      if unseen.find(last) is some(at) {
+        ranks_lead_there(states, trouble, ranks, path + [next], unseen.without(at))
+      }
+    }
+  } else {
+    is_witness(states, path, trouble)
   }
 }
