@@ -1,11 +1,23 @@
 // The one run that illustrates a verdict.
-import ./history { CannotMove }
+import ./history { CannotMove, recovery }
 import ./run { Run, follow }
 import ./survey { Survey }
 
 pub type Kind = cycle | deadlock | relapse | slowest(moves: Int)
 
 pub type Example { pub readonly kind: Kind, pub readonly replay: Run }
+  claim @kind.is_shown_by(@replay)
+
+// Whether the run does what a report says of this kind of example.
+fn Kind.is_shown_by(self, replay: Run) -> Bool {
+  history = replay.history
+  match self {
+    :cycle => replay.sighting is some(found) and found.step == 0 and found.end() == history.step()
+    :deadlock => history.health == [false] and history.now.is_at_rest()
+    :relapse => history.health == [true, false]
+    :slowest(moves) => recovery(history.health) == history.step() and history.moves.last() == moves
+  }
+}
 
 // The run is made just as --replay would make it.
 pub fn Example.new(survey: Survey) -> Example {
@@ -16,6 +28,7 @@ pub fn Example.new(survey: Survey) -> Example {
     panic("a path has only moves that can be made")
   }
 
+  if not kind.is_shown_by(replay) { panic("an example does what its words say") }
   Example { kind, replay }
 }
 
