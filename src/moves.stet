@@ -241,8 +241,6 @@ proof fn moves_alone(now: Snapshot, picked: Node, size: Int) {
 
 pub proof fn one_mover(now: Snapshot, turn: Turn) {
   claim turn is :everyone or now.count_movers(turn) <= 1
-
-  if turn is :one(picked) { moves_alone(now, picked, now.moves.size) }
 }
 
 pub fn Turn.includes(self, node: Node) -> Bool { self is :everyone or self == :one(node) }

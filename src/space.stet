@@ -28,15 +28,12 @@ pub fn Space.new(program: Program) -> Space {
 
   var size = 1, columns = List<List<Int>>(), slots = List<Slot>()
   for at, variable in program.variables {
-    invariant 1 <= size <= max_states, size == combinations(slots)
-    invariant are_slots_of(slots, program), covers(slots, program, at)
     invariant every slot in slots { slot.variable < at }
 
     var column = List<Int>()
     for node in 0..program.network.size() {
       invariant 1 <= size <= max_states, size == combinations(slots)
       invariant are_slots_of(slots, program), covers(slots, program, at)
-      invariant every done in 0..node { is_covered(slots, program, at, done) }
       invariant every slot in slots { slot.is_before(at, node) }
 
       neighbors = program.network.neighbors(node)

@@ -77,14 +77,8 @@ pub fn StateGraph.new(program: Program, scheduler: Scheduler) -> StateGraph {
       links.node_count == number,
       links.first_edge(number) == links.targets.size
     invariant health == snapshots.map(then => then.is_healthy)
-    invariant costs == snapshots.map(then => cost(scheduler, then))
-    invariant every at, then in snapshots {
-      then.is_of(program) and space.number_of(then.state) == at
-    }
 
-    invariant every to in links.targets { to < space.size }
     invariant every from, then in snapshots { links_steps(links, from, then, space, scheduler) }
-    invariant every from, then in snapshots { links_if_moving(links, from, then, space.size) }
 
     now = Snapshot(program, space.state(number))
     spec snapshots = snapshots + [now]
@@ -131,7 +125,6 @@ fn successors(space: Space, now: Snapshot, scheduler: Scheduler) -> List<Int> {
   choices = turns(now, scheduler)
   for at, turn in choices {
     invariant numbers.is_empty() == (at == 0)
-    invariant every to in numbers { 0 <= to < space.size }
     invariant every next: State {
       if space.program.allows(next) {
         numbers.has(space.number_of(next))

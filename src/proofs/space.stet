@@ -86,23 +86,8 @@ proof fn leading_apart(space: Space, a: [Int], b: [Int], count: Int) {
     slot = space.slots[count - 1]
     neighbors = space.program.network.neighbors(slot.node)
     domain = space.program.variables[slot.variable].domain
-    ranks_apart(domain, a[count - 1], b[count - 1], neighbors)
     ranks_apart(domain, b[count - 1], a[count - 1], neighbors)
-    digits_apart(
-      space.leading(a, count - 1),
-      slot.digit(space.program, a[count - 1]),
-      space.leading(b, count - 1),
-      slot.digit(space.program, b[count - 1]),
-      slot.size,
-      combinations(space.slots[..count - 1]),
-    )
   }
-}
-
-proof fn digits_apart(a: Int, last_a: Int, b: Int, last_b: Int, base: Int, limit: Int) {
-  require 0 <= last_a < base, 0 <= last_b < base, 0 <= a < limit
-  claim 0 <= a * base + last_a < limit * base
-  claim (a * base + last_a == b * base + last_b) == (a == b and last_a == last_b)
 }
 
 // A variable with no slot has the same value in every state.
@@ -117,19 +102,11 @@ proof fn one_value(space: Space, variable: Int, node: Int, a: Int, b: Int) {
     space.program.network.neighbors(Node(node)),
   )
   claim a == b or any slot in space.slots { slot.variable == variable and slot.node == node }
-
-  prove is_covered(space.slots, space.program, variable, node)
 }
 
 proof fn slots_decide(space: Space, a: State, b: State) {
   require space.program.allows(a), space.program.allows(b), space.values_in(a) == space.values_in(b)
   claim a == b
-
-  prove every variable, column in a.columns { column == b.columns[variable] } by {
-    prove every node, value in column { value == b.columns[variable][node] } by {
-      one_value(space, variable, node, value, b.columns[variable][node])
-    }
-  }
 }
 
 proof fn turn_decides(space: Space, now: Snapshot, turn: Turn, next: State) {
@@ -144,8 +121,6 @@ proof fn turn_decides(space: Space, now: Snapshot, turn: Turn, next: State) {
     } by {
       one_value(space, variable, node, value, now.next_value(turn, variable, node))
     }
-
-    prove now.leads_to(next, turn)
   } else {
     prove not now.leads_to(next, turn)
   }

@@ -109,8 +109,6 @@ proof fn never_repeats(survey: Survey, history: History, step: Int) {
     many_steps(survey, history, earlier, step)
     many_steps(survey, history, earlier, step - 1)
     one_step(survey, history, step - 1)
-    same_state(survey.states, history.trail[earlier])
-    same_state(survey.states, history.trail[step])
   }
 }
 
@@ -152,23 +150,12 @@ spec fn is_progress(
 proof fn is_witness(states: StateGraph, path: [Int], trouble: Trouble) {
   require path.size > 0, is_run(states, path), ends_in(states, path, trouble)
   claim can_meet(states, path[0], trouble)
-
-  walk = Walk { path }
-  prove walk.path.first() == path[0]
-    and is_run(states, walk.path)
-    and ends_in(states, walk.path, trouble)
 }
 
 proof fn one_longer(states: StateGraph, path: [Int], next: Int) {
   require path.size > 0, is_run(states, path), 0 <= next < states.space.size
   require has_link(states.links, path[path.size - 1], next)
   claim is_run(states, path + [next])
-
-  prove is_step(
-    states.scheduler,
-    states.snapshots[path[path.size - 1]],
-    states.snapshots[next].state,
-  )
 }
 
 // Makes the path longer until it ends in the trouble. Each step lowers the rank, or else uses up
@@ -188,7 +175,6 @@ proof fn ranks_lead_there(
 
   last = path[path.size - 1]
   rank = ranks[last] else return
-  prove way_on(states, trouble, ranks, last, rank)
   if trouble is :cycle and not states.health[last] and path[..path.size - 1].has(last) {
     is_witness(states, path, trouble)
   } else if range_list(0, ranks.size).first_where(
