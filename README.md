@@ -2,7 +2,8 @@
 
 A workbench for self-stabilizing algorithms. You write local rules and say what a healthy network
 looks like. `settle` scrambles a ring, a tree or your own graph, runs the rules under a scheduler,
-and reports the moves until recovery, any relapses and any unhealthy cycle.
+and reports the moves until recovery, any relapses and any unhealthy cycle. On a small network, it can
+check every start and give a verdict.
 
 Build it with `stet build -o tmp/settle`, and put that on your PATH.
 
@@ -46,6 +47,37 @@ examples/ also has coloring, matching, a spanning tree, an independent set and a
     settle examples/coloring.rules --ring 6 --scheduler simultaneous --seed 3
     settle examples/matching.rules --graph examples/petersen.graph
 
+## Checking every start
+Trials can miss a rare start that never recovers. `--every-start` checks every state that the declarations allow:
+
+    $ settle examples/token-ring.rules --ring 5 --set K=3 --every-start --timeline off
+    On a ring of 5 nodes, K=3, single scheduler, every start
+
+    Not self-stabilizing on this network.
+
+    243  checked
+    216  must recover                     in at most 18 moves
+      0  can relapse
+     27  can go round an unhealthy cycle
+      0  can get stuck
+
+    Unhealthy cycle of 15 moves: step 15 has the same state as step 0.
+    To replay it, give this report to --replay.
+    state: x=0,0,2,1,0
+    turns: 0 4 3 2 1 0 4 3 2 1 0 4 3 2 1
+
+**A verdict covers only that network, those constants and that kind of step.** Under `single` and `unhelpful` alike,
+the check considers every order of single moves, fair or not. Under `simultaneous`, all the nodes that can move do.
+
+A start counts under each trouble that some run from it can meet, so it may be in several rows. Otherwise it must recover,
+and "at most" is the most that any of those starts can take. The exit code is 0 if they all must recover, and 1 if not.
+The report ends with one example: an unhealthy cycle, or failing that a stuck state, a relapse, or the slowest recovery.
+
+More than 10,000,000 starts are refused, so use a smaller network or `--trials`. The token ring with `--ring 7` has
+2,097,152 starts, and takes about 3 seconds and 200 MB. At the limit, a check of simple rules can take half a minute and 2 GB.
+A mistake in the rules in any state stops the check. It ignores `--seed`, `--steps`, `--watch` and `--search`,
+and refuses `--start`, `--trials` and `--replay`.
+
 ## Networks and schedulers
 | Option | Network |
 |-|-|
@@ -82,6 +114,7 @@ or a replay, and names others, this line comes under the replay's heading, or at
     The report was made on a ring of 5 nodes, K=3, so this replay may differ.
 
 A heading can't reveal changed rules, or different links among as many nodes, so a replay may differ without that line.
+A summary of `--trials` isn't a report.
 
 The exit code is 0 if the network recovered with no relapse or unhealthy cycle, and 1 if it didn't.
 It's 2 for a mistake in the options, the files or the rules, and 3 if the output couldn't be written.
@@ -147,15 +180,28 @@ and stops with a mistake only if there's one, is only tested. `stet prove --list
 - `--trials` makes as many runs as were asked for. It counts a search as complete, or as stopped early, for just the runs
   whose own line about the search would say so. Each trial's seed, and printing those lines and counts, are only tested.
 
+**Proved, of `--every-start`:**
+- It looks at each state that the declarations allow exactly once, and links it to just the states that one step
+  of the scheduler's kind leads to.
+
 **Checked every time, as it runs:**
 - Each cycle is replayed before it's reported.
 - The node that the unhelpful scheduler picks has to be able to move.
+- Each start that must recover is checked against the states one step on. It's proved that no run from it with that kind
+  of step then relapses, repeats an unhealthy state, gets stuck, or takes more moves or steps than the most that was found.
+- Each start that's counted under a trouble is checked to be at it, or to have a step towards it. It's proved that some run
+  from it then meets that trouble.
+- A verdict's example is replayed from its state and turns, and has to be the cycle, the stuck state, the relapse
+  or the recovery in the most moves that it's said to be.
 
 **Only tested:**
 - That the text of the rules means what this page says, including the values of expressions, and that a rule which
   reads only nearby is accepted. Made-up rules are compared with a plain interpreter, on rings, trees and graphs.
 - That a network has the shape that was asked for, scrambling's odds, the schedulers' choices, and the unhelpful
   scheduler's "no order does worse".
+- That `--every-start` counts a start under *every* trouble that it can meet, and that "at most" is no higher than it need be.
+  So are its limit, the order of states, the choice of example and of mistake, and adding up and printing the counts.
+  Its reports and their replays are compared with a plain model, on made-up algorithms of up to three nodes.
 - The options, the exit code, the timeline, the rest of the report's words, the rest of `--trials`, printing, speed,
   and that `--replay` reads and accepts a report, and says when its heading differs.
   The command's timelines, reports and exit codes are compared with a plain model on made-up algorithms.
