@@ -1,7 +1,7 @@
 # Notes
 
 ## Open questions about the spec
-None.
+- **Should `--hide` leave a variable out of the `state:` line too?** Its ticket says to, of any state that a report writes out. But `--replay` reads that line and needs every variable, so no cycle or example could then be replayed, against rules 4 and 12. Those rules are kept: the `state:` line is always whole.
 
 ## Rules that must always hold
 1. A node reads only itself and its neighbors.
@@ -16,6 +16,7 @@ None.
 10. If `--every-start` counts a start as "must recover", no run from it with that kind of step relapses, goes round an unhealthy cycle, gets stuck or takes longer than stated.
 11. It counts a start under a trouble only if some run from it really meets that trouble.
 12. Each of its examples, when replayed, does what the report says.
+13. Hiding a variable changes nothing about the run itself. Its moves, its counts and its exit code are the same as without `--hide`.
 
 ## Other rules
 - When several conditions hold at a node, the first of those rules in the file fires. The scheduler chooses nodes, never rules.
@@ -42,5 +43,7 @@ None.
 - In any file, a line may end with LF, CR LF or CR.
 - A rule may list a neighbor's neighbors and compare them with other nodes, but can't read anything from them.
 - Only a name that depends on its node may follow a dot. `n.K` is refused for a constant, and so is `n.d` for a `def` that never uses its own node.
-- A brief timeline shows the first and last 15 steps up to just after recovery, and those at the first relapse and at a cycle's ends. It's left out if the nodes would take more than 100 columns.
+- A brief timeline shows the first and last 15 steps up to just after recovery, and those at the first relapse and at a cycle's ends. It's left out if the nodes would take more than 100 columns, with just the variables that are shown.
+- `--hide` leaves a variable out of the timeline and the `Last state:` line. Whether two states are the same, as in a cycle or at the end of a replay, still depends on every variable.
+- The names after `--hide` are checked once the network, the rules and `--set` have been accepted, even if the report would show no values. The first that isn't a variable is refused, even if the others hide everything.
 - Numbers have 64 bits. An expression is refused if it has about 500 levels of parentheses, or 2,000 levels in all with the definitions that it uses.
