@@ -19,6 +19,7 @@ import ./timeline { Detail }
 import ./tokens { Mistake }
 import ./trials { run_trials }
 import ./verdict
+import ./view { View }
 
 type Positive = u32 where it >= 1, "must be at least 1"
 
@@ -59,6 +60,7 @@ data Options {
   watch: u32 = 1000,               // how many steps to watch for a relapse
   search: Positive?,               // how many states the unhelpful scheduler may look ahead
   timeline: Detail = :brief,       // how much of the run to draw
+  hide: List<Text>,                // leave a variable out of the timeline and the last state
   replay: cli.FileOrDash?,         // take the state and turns from a report
 }
   where Int(ring is not none) + Int(tree is not none) + Int(graph is not none) == 1,
@@ -76,6 +78,7 @@ Options is cli.Cli {
   set as "--set NAME=VALUE",
   scheduler as "--scheduler",
   timeline as "--timeline",
+  hide as "--hide NAME",
   start as "--start STATE"
 }
 
@@ -164,7 +167,12 @@ fn Replay.follow(self, loaded: Program) -> Run {
   }
 }
 
-fn check_every_start(options: Options, loaded: Program, print: fn([u8]) fails io.Error) -> Bool {
+fn check_every_start(
+  options: Options,
+  loaded: Program,
+  view: View,
+  print: fn([u8]) fails io.Error,
+) -> Bool {
   states = StateGraph(loaded, options.scheduler) catch TooManyStates(_) {
     limit = "more than {max_states.with_commas()} starts"
     fail refuse("--every-start: there are {limit}: use a smaller network, or --trials")
@@ -173,7 +181,7 @@ fn check_every_start(options: Options, loaded: Program, print: fn([u8]) fails io
   survey = Survey(states)
   example = Example(survey)
   print("{heading.of_every_start(loaded, options.scheduler)}\n\n{verdict.summary(survey)}\n")
-  timeline.write(loaded, example.replay, options.timeline, print)
+  timeline.write(loaded, view, example.replay, options.timeline, print)
   print(verdict.describe(loaded, example))
   survey.is_good()
 }
@@ -182,15 +190,16 @@ fn check_every_start(options: Options, loaded: Program, print: fn([u8]) fails io
 fn perform(
   options: Options,
   loaded: Program,
+  view: View,
   replay: Replay?,
   print: fn([u8]) fails io.Error,
 ) -> Bool {
-  if options.every_start { return check_every_start(options, loaded, print) }
+  if options.every_start { return check_every_start(options, loaded, view, print) }
   if replay is some(given) {
     result = given.follow(loaded)
     print("{with_warning(heading.of_replay(loaded), given.warning)}\n\n")
-    timeline.write(loaded, result, options.timeline, print)
-    print("{report.replay_verdict(result.history)}\n{report.findings(loaded, result)}")
+    timeline.write(loaded, view, result, options.timeline, print)
+    print("{report.replay_verdict(result.history)}\n{report.findings(loaded, view, result)}")
     return result.is_good()
   }
 
@@ -204,17 +213,18 @@ fn perform(
 
   result = run.run_or_halt(loaded, settings, seed)
   print("{heading.of_run(loaded, options.scheduler, seed)}\n\n")
-  timeline.write(loaded, result, options.timeline, print)
-  print(report.findings(loaded, result))
+  timeline.write(loaded, view, result, options.timeline, print)
+  print(report.findings(loaded, view, result))
   result.is_good()
 }
 
 fn load_and_perform(options: Options) -> Bool {
   source = read(options.rules)
   loaded = load_program(options, source)
+  view = View(loaded.variables, options.hide) catch e { fail refuse("--hide: {e.message}") }
   replay = options.replay.map(file => load_replay(file, loaded))
   var is_good = false
-  io.with_stdout(print => is_good = perform(options, loaded, replay, print)) catch failure {
+  io.with_stdout(print => is_good = perform(options, loaded, view, replay, print)) catch failure {
     name = options.rules.text()
     message = match failure {
       Refusal(refusal) => refusal.message

@@ -6,8 +6,9 @@ import ./moves { Fault }
 import ./program { Program }
 import ./run { Halt, Run }
 import ./script { Script }
+import ./view { View }
 
-pub fn findings(program: Program, run: Run) -> Text {
+pub fn findings(program: Program, view: View, run: Run) -> Text {
   proved require run.history.is_of(program)
   claim if succeeds {
     result.starts_with("{outcome(run)}\n{relapse_summary(run.history)}\n")
@@ -19,7 +20,7 @@ pub fn findings(program: Program, run: Run) -> Text {
 
   var text = "{outcome(run)}\n{relapse_summary(run.history)}\n"
   if not run.history.now.is_healthy and run.ending is not :cycling {
-    text.add("Last state: {run.history.now.state.show(program.variables)}\n")
+    text.add("Last state: {run.history.now.state.show_only(program.variables, view.shown)}\n")
   }
 
   if run.coverage is some(coverage) { text.add(search_summary(coverage, run)) }
@@ -77,6 +78,7 @@ pub fn cycle_summary(program: Program, sighting: Sighting) -> Text {
   text + how_to_replay(program, lap)
 }
 
+// This state has the hidden variables too, since a replay can't start without them.
 pub fn how_to_replay(program: Program, history: History) -> Text {
   script = Script { start: history.start, turns: history.turns }
   "To replay it, give this report to --replay.\n{script.show(program)}"

@@ -206,8 +206,14 @@ pub fn State.set_node(edit self, node: Node, values: [Int]) {
 
 // Writes a state as `parse` reads it, as in "x=2,0,1 awake=true,true,false".
 pub fn State.show(self, variables: [Variable]) -> Text {
+  @show_only(variables, List.filled_by(variables.size, at => at))
+}
+
+// Writes just the variables at these positions.
+pub fn State.show_only(self, variables: [Variable], positions: [Size]) -> Text {
   var words = List<Text>()
-  for at, variable in variables {
+  for at in positions {
+    variable = variables[at]
     words.push("{variable.name}={@columns[at].map(value => variable.domain.show(value)).join(",")}")
   }
 

@@ -6,6 +6,7 @@ import ./network { Node }
 import ./program { Program }
 import ./run { Run }
 import ./state { Domain, no_node }
+import ./view { View }
 
 pub type Detail = brief | full | off
 
@@ -16,19 +17,25 @@ const brief_columns = 100
 // How many steps after recovery a brief timeline goes on for.
 const settled_rows = 3
 
-pub fn write(program: Program, run: Run, detail: Detail, print: fn([u8]) fails io.Error) {
+pub fn write(
+  program: Program,
+  view: View,
+  run: Run,
+  detail: Detail,
+  print: fn([u8]) fails io.Error,
+) {
   proved require run.history.is_of(program)
 
   if detail is :off { return }
 
-  layout = Layout(program, run.history)
+  layout = Layout(program, view, run.history)
   if detail is :brief and program.network.size() * (layout.cell + 3) > brief_columns {
     return print(
       "The network is too wide for a timeline. To see one anyway, add --timeline full.\n\n"
     )
   }
 
-  names = program.variables.map(variable => variable.name).join("/")
+  names = view.shown.map(at => program.variables[at].name).join("/")
   print("Each node shows its {names}. A node in [ ] moves, and one in ( ) could but waits.\n")
   print(
     layout.row("node", List.filled_by(program.network.size(), node => layout.pad("{node}")), "")
@@ -42,7 +49,7 @@ pub fn write(program: Program, run: Run, detail: Detail, print: fn([u8]) fails i
       print(
         layout.row(
           "{step}",
-          layout.cells(program, now, run.history.turns.get(step)),
+          layout.cells(program, view, now, run.history.turns.get(step)),
           remarks(program, run, step, now),
         )
       )
@@ -83,9 +90,9 @@ fn Excerpt.has(self, step: Size) -> Bool {
 // The widths of the first column, and of a node's values.
 type Layout { label: Size, cell: Size }
 
-fn Layout.new(program: Program, history: History) -> Layout {
+fn Layout.new(program: Program, view: View, history: History) -> Layout {
   last_node = program.network.size() - 1
-  values = program.variables.map(variable => widest(variable.domain, last_node)).join("/")
+  values = view.shown.map(at => widest(program.variables[at].domain, last_node)).join("/")
   Layout {
     label: max("{history.step()}".size, "node".size),
     cell: max(values.size, "{last_node}".size),
@@ -112,9 +119,9 @@ fn Layout.row(self, label: Str, cells: [Text], remarks: Str) -> Text {
   "{line.trim_end()}\n"
 }
 
-fn Layout.cells(self, program: Program, now: Snapshot, turn: Turn?) -> List<Text> {
+fn Layout.cells(self, program: Program, view: View, now: Snapshot, turn: Turn?) -> List<Text> {
   List.filled_by(program.network.size(), node => {
-    text = values_at(program, now, node)
+    text = values_at(program, view, now, node)
     if not now.can_move(node) {
       @pad(text)
     } else if turn is some(taken) and taken.includes(node) {
@@ -125,13 +132,8 @@ fn Layout.cells(self, program: Program, now: Snapshot, turn: Turn?) -> List<Text
   })
 }
 
-fn values_at(program: Program, now: Snapshot, node: Node) -> Text {
-  var values = List<Text>()
-  for at, variable in program.variables {
-    values.push(variable.domain.show(now.state.columns[at][node]))
-  }
-
-  values.join("/")
+fn values_at(program: Program, view: View, now: Snapshot, node: Node) -> Text {
+  view.shown.map(at => program.variables[at].domain.show(now.state.columns[at][node])).join("/")
 }
 
 // The step's health, the rules that fire next, and its place in a cycle.

@@ -6,7 +6,7 @@ import ./script { Script }
 
 fn drawn(program: Program, result: Run, detail: Detail) -> List<Text> {
   var bytes = List<u8>()
-  write(program, result, detail, piece => bytes.extend(piece))
+  write(program, View(program.variables), result, detail, piece => bytes.extend(piece))
   bytes.utf8_lossy().trim_end().lines().map(line => Text(line))
 }
 
