@@ -2,6 +2,7 @@
 // The model takes only the scheduler's choices from the timeline.
 import random
 import server/scenarios { CommandResult, run_command, write_file }
+import ./hide_model { check_hiding }
 import ./main
 import ./run { Scheduler }
 import ./samples { search_rows }
@@ -234,19 +235,22 @@ fn Case.cycle_lines(self, walk: Walk) -> List<Text> {
 // Returns the run, and what was printed.
 fn Case.check(self, seed: u32) -> (Walk, Text) {
   subject = @algorithm.install()
-  result = run_command("{subject} {@options()} --seed {seed}")
+  arguments = "{subject} {@options()} --seed {seed}"
+  result = run_command(arguments)
   expect result.stderr == ""
   walk = @algorithm.walk(@start, result.stdout)
   @check_schedule(walk)
   lines = @verdict(walk) + @search_lines(walk) + @cycle_lines(walk)
   expect result.stdout.split_text("\n\n").last() == lines.join("\n") + "\n"
   expect result.exit_code == if walk.is_good() { 0 } else { 1 }
+  check_hiding(arguments, result)
 
   if walk.cycle() is some((from, to)) {
     again = run_command("{subject} --replay - --timeline full", input: result.stdout)
     expect @algorithm.walk(walk.states[from], again.stdout).states == walk.states[from..=to]
     expect again.exit_code == 1 and again.stdout.contains("ends in exactly the state that it began")
     expect not again.stdout.contains("may differ")
+    check_hiding("{subject} --replay - --timeline full", again, input: result.stdout)
 
     // A constant that no rule uses changes nothing but the words.
     write_file("rules", "const unused = 1\n{@algorithm.source()}")
@@ -333,9 +337,11 @@ test "trials sum up the runs that the model has checked" (seed: u32, scheduler: 
     case = make_case(seed, scheduler)
     runs = List.filled_by(4, trial => case.check(u32(trial)))
     walks = runs.map(((walk, _)) => walk)
-    result = run_command("{case.algorithm.install()} {case.options()} --trials 4 --seed 0")
+    arguments = "{case.algorithm.install()} {case.options()} --trials 4 --seed 0"
+    result = run_command(arguments)
     expect result.stdout.lines()[2..].map(row => row.words().list().join(" "))
       == case.summary(walks) + search_rows(runs.map(((_, report)) => report))
     expect result.exit_code == if walks.all(walk => walk.is_good()) { 0 } else { 1 }
+    check_hiding(arguments, result)
   })
 }

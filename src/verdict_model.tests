@@ -2,6 +2,7 @@
 // which looks at each start by itself.
 import random
 import server/scenarios { run_command }
+import ./hide_model { check_hiding }
 import ./main
 import ./run { Scheduler }
 import ./table_model { Algorithm, Cell, Cells, make_up, show_state }
@@ -150,7 +151,8 @@ fn check(seed: u32, scheduler: Scheduler) -> Example {
   example = expected.example
 
   subject = "{algorithm.install()} --timeline {["brief", "full"][rng.below(2)]}"
-  result = run_command("{subject} --scheduler {scheduler.name} --every-start")
+  arguments = "{subject} --scheduler {scheduler.name} --every-start"
+  result = run_command(arguments)
   expect result.stderr == "" and result.exit_code == if expected.is_good { 0 } else { 1 }
   expect result.stdout.lines()[2..9].map(line => line.words().list().join(" ")) == expected.lines
 
@@ -169,6 +171,8 @@ fn check(seed: u32, scheduler: Scheduler) -> Example {
     expect ending == "{example.words}\n{last_lines}"
   }
 
+  check_hiding(arguments, result)
+  check_hiding("{subject} --replay -", again, input: result.stdout)
   example
 }
 
