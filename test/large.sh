@@ -79,3 +79,8 @@ expect_soon 1 'Not recovered after 100,000 moves' hops.rules --tree 2000 --sched
 echo 'var x: 0..0  healthy: true' > still.rules
 expect_soon 0 'On a ring of 10,000,000 nodes' still.rules --ring 10000000
 expect_soon 0 'On a tree of 10,000,000 nodes' still.rules --tree 10000000
+
+# The last state of the largest ring, with a variable hidden.
+echo 'var spare: 0..0  var x: 1..1  healthy: false' > stuck.rules
+expect_soon 1 'Last state: x=1,1,1' stuck.rules --ring 10000000 --hide spare
+[ "$(grep -c spare report)" = 0 ]
