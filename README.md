@@ -47,6 +47,28 @@ examples/ also has coloring, matching, a spanning tree, an independent set and a
     settle examples/coloring.rules --ring 6 --scheduler simultaneous --seed 3
     settle examples/matching.rules --graph examples/petersen.graph
 
+## Hiding a variable
+`--hide NAME` leaves a variable out of the timeline and the `Last state:` line, in any kind of report. It can be repeated,
+so long as one variable is left. The columns get narrower, so a larger network fits in a brief timeline.
+
+    $ settle examples/spanning-tree.rules --ring 6 --scheduler simultaneous --seed 1 --hide next
+    On a ring of 6 nodes, simultaneous scheduler, seed 1
+
+    Each node shows its hops. A node in [ ] moves, and one in ( ) could but waits.
+    node   0   1   2   3   4   5
+       0  [4] [3] [4] [2] [4] [1]  unhealthy  repair
+       1   0  [5] [3] [5] [2] [5]  unhealthy  repair
+       2   0   1  [6] [3] [6]  1   unhealthy  repair
+       3   0   1   2  [6]  2   1   unhealthy  repair
+       4   0   1   2   3   2   1   healthy
+
+    Recovered after 15 moves in 4 steps, and stayed healthy until no node could move.
+    No relapses.
+
+The run itself is the same, so a node that changes only a hidden variable is still shown moving.
+**The `state:` line of a cycle or an example keeps every variable,** because `--replay` needs them all.
+Messages about mistakes show them all too, and `--start` still needs them all.
+
 ## Checking every start
 Trials can miss a rare start that never recovers. `--every-start` checks every state that the declarations allow:
 
@@ -184,6 +206,10 @@ and stops with a mistake only if there's one, is only tested. `stet prove --list
 - It looks at each state that the declarations allow exactly once, and links it to just the states that one step
   of the scheduler's kind leads to.
 
+**Proved, of `--hide`:**
+- The variables that are chosen to be shown are just those that weren't named, in their declared order. The names are refused
+  exactly when one isn't a variable, or they'd leave none. Printing those variables is only tested.
+
 **Checked every time, as it runs:**
 - Each cycle is replayed before it's reported.
 - The node that the unhelpful scheduler picks has to be able to move.
@@ -202,6 +228,8 @@ and stops with a mistake only if there's one, is only tested. `stet prove --list
 - That `--every-start` counts a start under *every* trouble that it can meet, and that "at most" is no higher than it need be.
   So are its limit, the order of states, the choice of example and of mistake, and adding up and printing the counts.
   Its reports and their replays are compared with a plain model, on made-up algorithms of up to three nodes.
+- That `--hide` changes nothing else. The reports of made-up algorithms are made again with each variable hidden,
+  and have to match with just that variable crossed out, and with the same exit code and `state:` line.
 - The options, the exit code, the timeline, the rest of the report's words, the rest of `--trials`, printing, speed,
   and that `--replay` reads and accepts a report, and says when its heading differs.
   The command's timelines, reports and exit codes are compared with a plain model on made-up algorithms.
