@@ -176,12 +176,13 @@ stop the run, and show the line, the state and the run's seed.
 
 ## What's proved, checked and tested
 The proofs are about runs that finish, and don't stop with a mistake in the rules. That a run never crashes,
-and stops with a mistake only if there's one, is only tested. `stet prove --list-claims` lists the claims.
+and stops with a mistake only if there's one, is only tested. No proof limits how long a run takes, and on a dense
+or very large network that can be many minutes. `stet prove --list-claims` lists the claims.
 
 **Proved, of a move:**
 - A rule that's accepted never asks for a variable of a node beyond its neighbors. That covers every part of a rule
   and the definitions that it uses, on every network.
-- A node's move, or the mistake that it meets, is the same in any two states that agree on that node and its neighbors.
+- A node's move, or the mistake that it meets, depends only on the values at that node and its neighbors.
 - The move comes from the first rule whose condition holds, and there's none only if no condition holds. Each variable
   that the rule sets gets its expression's value in the old state, and the others are kept.
 - After a step, each node that moved has the values that it worked out from the old state, and every other node is unchanged.
@@ -191,24 +192,28 @@ and stops with a mistake only if there's one, is only tested. `stet prove --list
 - Every variable is inside its declaration at the start, whether that's scrambled, given or replayed, at each later step,
   and in each state that the unhelpful scheduler searches.
 - Each step moves one node, or under the simultaneous scheduler all that can move. A seed gives every scheduler the same start.
-  A replay takes just the turns that it's given. A run ends only for a reason that's true, such as that no node can move.
-- The unhelpful scheduler searches at most ten times its limit of states in one run, and five more for each step.
+  A replay takes just the turns that it's given.
+- A run ends only if no node can move, the watch is over, it's unhealthy at or past the step limit, an unhealthy cycle
+  has closed, or a replay has used all of its turns.
+- The unhelpful scheduler searches at most ten times its `--search` limit of states, and five more each time that it's asked
+  for a move. That a run asks it at most once a step isn't proved.
 - The recovery is the start of the last healthy stretch, and the relapses are exactly the steps from healthy to unhealthy.
-- A run has a cycle to report exactly when an unhealthy state comes up twice, and it's the first one to close.
-  The two steps that the report names have the same state, and the cycle's turns and moves are the run's between them.
-  A replay that finishes those turns is back in that state.
-- The report's words give the moves that were really made until recovery, or in all if there was none, the number of relapses,
-  and a cycle's moves and steps. It never calls a network that ends unhealthy recovered.
-- `--trials` makes as many runs as were asked for. It counts a search as complete, or as stopped early, for just the runs
-  whose own line about the search would say so. Each trial's seed, and printing those lines and counts, are only tested.
+- A run has a cycle to report exactly when an unhealthy state comes up twice, and it reports the first such cycle.
+  The two steps that the report names have the same state, and the cycle is what the run did between them.
+- A replay that finishes a cycle's turns is back in the state that it began in. Writing the `state:` and `turns:` lines,
+  and reading them back, are only tested.
+- A run's report has the true numbers of relapses, of moves until recovery, and of a cycle's moves and steps. If the network
+  ends unhealthy, the report counts all of the moves, and never calls it recovered.
+- `--trials` makes as many runs as were asked for. Its counts of complete searches, and of those that stopped early, agree with
+  those runs' own reports. Whether a search really was complete is only tested, as are the seeds and the other counts.
 
 **Proved, of `--every-start`:**
-- It looks at each state that the declarations allow exactly once, and links it to just the states that one step
-  of the scheduler's kind leads to.
+- It looks at each state that the declarations allow exactly once, and finds just the states that the scheduler could
+  reach from there in one step. What it concludes from them is partly checked and partly tested, as below.
 
 **Proved, of `--hide`:**
-- The variables that are chosen to be shown are just those that weren't named, in their declared order. The names are refused
-  exactly when one isn't a variable, or they'd leave none. Printing those variables is only tested.
+- It keeps just the variables that you didn't name, in their declared order. Printing them is only tested.
+- It's refused exactly when a name isn't a variable, or no variable would be left.
 
 **Checked every time, as it runs:**
 - Each cycle is replayed before it's reported.
@@ -226,7 +231,8 @@ and stops with a mistake only if there's one, is only tested. `stet prove --list
 - That a network has the shape that was asked for, scrambling's odds, the schedulers' choices, and the unhelpful
   scheduler's "no order does worse".
 - That `--every-start` counts a start under *every* trouble that it can meet, and that "at most" is no higher than it need be.
-  So are its limit, the order of states, the choice of example and of mistake, and adding up and printing the counts.
+  So are the verdict "Self-stabilizing" itself, adding up and printing the counts, the limit on starts, the order of states,
+  and the choice of example and of mistake.
   Its reports and their replays are compared with a plain model, on made-up algorithms of up to three nodes.
 - That `--hide` changes nothing else. The reports of made-up algorithms are made again with each variable hidden,
   and have to match with just that variable crossed out, and with the same exit code and `state:` line.
