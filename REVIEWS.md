@@ -55,3 +55,73 @@ Each of these was seen. None is counted as a bug, since it's documented or could
 - **Chained comparisons of truth values are accepted.** `left.b == b == right.b` means `(left.b == b) == right.b`, so it's false
   when all three are false. A student probably meant "all equal". The same chain of numbers is a mistake of type.
 - **A list of weighted edges can pass for another graph.** The lines `0 1 5`, `1 2 3` and `2 4 1` run as "a tree of 6 nodes".
+
+## 2027-01-09, at 382344b
+A second review of the same code, where the first didn't look. No wrong count or verdict, lost data or panic was found.
+There are two more bugs. The first review's two weren't tried again.
+
+### What was tried
+- 21,905 made-up algorithms on networks of 6 to 14 nodes, with few parentheses and with graph files that were shuffled and had
+  repeated links, against an interpreter that was written for this review. It agreed with every row of 69,446 full timelines,
+  with their findings and lines on unfairness, and with 17,200 summaries of trials, some past the last seed. All 9,175 cycles replayed.
+  The mistakes that stopped 4,611 of the algorithms were real.
+- The unhelpful scheduler against the single one, from the same starts, on each example at sizes that cut its search short.
+- What the examples' comments promise, by `--every-start`: on every shape of graph up to 5 nodes (4 for the spanning tree), and
+  for the token ring with K=N up to 7. They all held, as did README.md's time and memory on 8,388,608 starts with 23 nodes.
+- The odds of starts and first moves over 5,400 seeds in a row. They were even, and one seed said nothing of the next.
+- Files given through pipes and links, folders, Latin-1, UTF-16, odd spaces, closed streams, repeated options and a doubled report.
+- Definitions that build on each other, long `else if` chains, and a variable with 5,000 names.
+
+### Bugs
+Times are from `stet build`, with up to four runs at once on four cores.
+
+**1. On the census example, the unhelpful scheduler is more helpful than chance.**
+
+    settle examples/census.rules --tree 1023 --trials 100 --seed 1
+    settle examples/census.rules --tree 1023 --trials 100 --seed 1 --scheduler unhelpful
+
+- Right: recoveries that are usually no quicker than those of random moves. SPEC.md asks for "deliberately unhelpful" scheduling,
+  and README.md says that it looks for "the slowest recovery". A search that's cut short needn't find the worst order, but a
+  student who compares these two would conclude that an adversary speeds the algorithm up.
+- Seen: the single scheduler takes "4,511 to 5,778 moves, median 4,976", and the unhelpful one "3,061 to 4,084 moves, median 3,070".
+  Its slowest run is quicker than the quickest random one. From the same start, it's the quicker for 72 of seeds 1 to 100 on
+  `--tree 31`, 92 on `--tree 63`, and all 100 on `--tree 255`.
+- The report does say "A worse order of moves may exist", and points to `--search`, but that doesn't help. On `--tree 255 --seed 1`,
+  single takes 1,143 moves, unhelpful 770, and unhelpful with `--search 100000` 771. The other examples were slower under it, on rings.
+
+**2. A `healthy` condition that uses definitions can take minutes, even on a ring of 30 nodes.**
+
+This checks `hops` against the true distance from node 0. The language has no recursion, so it takes a `def` for each hop.
+
+    { echo 'var hops: 0..N  def d0 = if id == 0 then 0 else N'
+      for i in $(seq 15); do echo "def d$i = min(d$((i-1)), 1 + min(n in neighbors: n.d$((i-1))))"; done
+      echo 'def want = if id == 0 then 0 else min(1 + min(n in neighbors: n.hops), N)'
+      echo 'rule repair: hops != want -> hops := want  healthy: all(n in nodes: n.hops == n.d15)'; } > tmp/distance.rules
+    settle tmp/distance.rules --ring 30 --seed 1 --timeline off
+
+- Right: a report at once. The distances are 16 definitions at 30 nodes, and none reads a variable.
+  With `min(n.id, N - n.id)` for `n.d15`, which is the same on a ring, the same report takes 0.001 s.
+- Seen: 318 s for a run of 102 moves. With 10 hops on a ring of 20 it takes 0.5 s, and with 12 on a ring of 24, 8 s.
+
+One definition is enough on a larger network. Save this as tmp/clock.rules:
+
+    var clock: 0..999999
+    def latest = max(n in nodes: n.clock)
+    rule tick: true -> clock := (max(clock, max(n in neighbors: n.clock)) + 1) % 1000000
+    healthy: all(n in nodes: n.clock == latest)
+
+    settle tmp/clock.rules --tree 5000 --scheduler simultaneous --seed 1 --timeline off
+
+- Right: about a second, since `latest` is one number in each state. With `root.clock` for it, the same report takes 0.5 s.
+- Seen: 244 s for 1,017 steps. README.md warns that `healthy` is worked out at each step, but its figure is under a minute
+  for a hundred times the steps on twice the nodes.
+
+### For the owner to decide
+Each of these was seen. None is counted as a bug, since it's documented or could fairly be wanted.
+- **An unhelpful search that's cut short exits with 0, even from a start where chance finds a relapse.** Give examples/census.rules
+  `healthy: root.total == N`, and run `--tree 255 --seed 6`. The single scheduler relapses at step 226 and exits with 1.
+  The unhelpful one says "No relapses" and "A worse order of moves may exist". A script that reads the exit code sees a pass.
+- **A graph file that begins with its counts of nodes and links can pass for another graph.** The lines `4 3`, `0 1`, `1 2`
+  and `2 3` run as "a tree of 5 nodes".
+- **A table of 600 `else if` branches is "nested too deeply",** and one of 400 is accepted. It has no parentheses,
+  so by NOTES.md its limit would be 2,000.
