@@ -1,6 +1,6 @@
 // These tests run the real main on a simulated machine.
 import server/scenarios { CommandResult, run_command, start_command, write_file }
-import ./samples { coloring_text, search_rows, token_ring_text }
+import ./samples { census_text, coloring_text, search_rows, token_ring_text }
 
 const countdown = "var x: 0..9  rule down: x > 0 -> x := x - 1\n"
 
@@ -429,6 +429,40 @@ test "the examples behave as their comments say" with scenarios {
     start = "'below=4,1,1,1 total=4,4,4,4'"
     expect run_command("census.rules --tree 4 --scheduler unhelpful --start {start}").stdout
       .contains("1 relapse, at step 2.")
+  })
+}
+
+fn moves_to_recover(report: Str) -> Int {
+  after = report.cut_text("Recovered after ").1 else panic("the network recovers")
+  after.cut(' ').0.replace(",", "").to_int() else panic("a number comes next")
+}
+
+test "on a large census, the unhelpful scheduler is no kinder than chance" with scenarios {
+  set_time_limit(120s)
+  with_tool(() => {
+    write_file("lenient", census_text().replace("all(n in nodes: n.total == N)", "root.total == N"))
+    write_file(
+      "strict",
+      census_text().replace("n.total == N", "n.total == N and n.below == n.counted"),
+    )
+    write_file("census", census_text())
+
+    expect moves_to_recover(run_command("census --tree 255 --seed 1").stdout) == 1143
+    expect moves_to_recover(run_command("census --tree 255 --seed 1 --scheduler unhelpful").stdout)
+      >= 1143
+
+    for scheduler in ["single", "unhelpful"] {
+      result = run_command("lenient --tree 255 --seed 6 --scheduler {scheduler}")
+      expect result.exit_code == 1 and result.stdout.contains("relapse, at step 226.")
+    }
+
+    expect_report("strict --tree 255 --trials 10 --seed 1 --steps 1000 --scheduler unhelpful", 1, [
+      " 0  recovered",
+      " 0  relapsed",
+      " 0  went round an unhealthy cycle",
+      " 0  got stuck",
+      "10  reached the step limit         first with --seed 1",
+    ])
   })
 }
 

@@ -5,10 +5,13 @@ import ./state { State }
 
 const token_ring_bytes: [u8] = embed "../examples/token-ring.rules"
 const coloring_bytes: [u8] = embed "../examples/coloring.rules"
+const census_bytes: [u8] = embed "../examples/census.rules"
 
 pub fn token_ring_text() -> Text { token_ring_bytes.utf8_lossy() }
 
 pub fn coloring_text() -> Text { coloring_bytes.utf8_lossy() }
+
+pub fn census_text() -> Text { census_bytes.utf8_lossy() }
 
 pub fn token_ring(size: Size, states: Int) -> Program {
   program.parse(token_ring_text(), network.ring(size), Map.of_pairs([("K", states)]))
