@@ -2,10 +2,11 @@
 // nodes that hold a digit from 0 to 2, and is a table from what a node sees to its next digit.
 import random
 import ./history { recovery, relapses }
-import ./moves { Turn }
+import ./moves { Fault, Turn }
 import ./network { ring }
 import ./program { Program }
 import ./run { Run, Scheduler, Settings }
+import ./search { explore }
 import ./state { State }
 
 // Three digits are written as one number below 27, the first digit highest.
@@ -36,8 +37,8 @@ fn make_up(seed: u32) -> Algorithm {
   algorithm
 }
 
-fn Algorithm.program(self) -> Program {
-  var source = "var x: 0..2  def sees = left.x * 9 + x * 3 + right.x\n"
+fn Algorithm.program(self, first_rule: Str = "") -> Program {
+  var source = "var x: 0..2  def sees = left.x * 9 + x * 3 + right.x  {first_rule}\n"
   for code, next in @next {
     if next is some(digit) { source.add("rule r{code}: sees == {code} -> x := {digit}\n") }
   }
@@ -186,4 +187,49 @@ test "the made-up algorithms cover each kind of result" {
   expect results.count(worst => worst is :never_recovers) >= 10
   expect results.count(worst => worst is :relapses) >= 10
   expect results.count(worst => worst is :recovers(moves) and moves >= 2) >= 5
+}
+
+// How a run's harm compares with another's: any trouble is worse than the slowest recovery.
+fn harm(result: Run) -> (Bool, Int) {
+  if not result.is_good() { return (true, 0) }
+  (false, result.history.moves[recovery(result.history.health) else panic("it recovered")])
+}
+
+// Returns the harm that chance did, unless it met a mistake.
+fn check_against_chance(seed: u32) -> (Bool, Int)? {
+  var rng = random.stream(seed, 1)
+  mistake = if rng.chance(0.3) { "rule wrong: sees == {rng.below(27)} -> x := 3" } else { "" }
+  rules = make_up(seed).program(mistake)
+  settings = Settings {
+    scheduler: :unhelpful,
+    start: if rng.chance(0.5) { State { columns: [digits(rng.below(27))] } } else { none },
+    max_steps: if rng.chance(0.3) { rng.below(6) } else { 99 },
+    watch: rng.below(6),
+    search: if rng.chance(0.8) { rng.between(1, 5) } else { rng.between(6, 28) },
+  }
+
+  single = run.run(rules, Settings { ..settings, scheduler: :single }, seed) catch Fault(_) {
+    return none
+  }
+
+  unhelpful = run.run(rules, settings, seed) catch Fault(_) {
+    // Only a mistake that the first search meets, before it's cut short, outranks chance's trouble.
+    expect single.is_good()
+      or explore(rules, single.history.start, settings.search else 1) fails Fault { .. }
+    return harm(single)
+  }
+
+  expect harm(unhelpful) >= harm(single)
+  harm(single)
+}
+
+test "however short its search, the unhelpful scheduler does as much harm as chance" (seed: u32) {
+  _ = check_against_chance(seed)
+}
+
+test "the comparisons with chance cover trouble, recoveries and mistakes" {
+  harms = List.filled_by(2000, seed => check_against_chance(u32(seed)))
+  expect harms.count(found => found is none) >= 50
+  expect harms.count(found => found is some((true, _))) >= 50
+  expect harms.count(found => found is some((false, moves)) and moves >= 2) >= 50
 }

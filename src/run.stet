@@ -2,7 +2,7 @@
 import random
 import ./adversary { Adversary, Coverage }
 import ./cycle { Lookout, Sighting }
-import ./history { CannotMove, History, relapses, same_turns_agree }
+import ./history { CannotMove, History, recovery, relapses, same_turns_agree }
 import ./moves { Fault, Snapshot, Turn }
 import ./program { Program }
 import ./script { Script }
@@ -168,6 +168,22 @@ pub fn run(program: Program, settings: Settings, seed: u32) -> Run {
     }
 
     progress = progress.advanced(program, turn)
+  }
+}
+
+// An adversary never helps. If the single run with the same seed, start and limits has trouble, so
+// does the unhelpful one, and otherwise that's no quicker to recover. This leaves out a search that
+// covered every order of moves, which the tests compare with a plain model.
+pub proof fn never_kinder_than_chance(program: Program, settings: Settings, seed: u32) {
+  require settings.suit(program), settings.scheduler is :unhelpful
+  claim if run(program, settings, seed) returns unhelpful
+      and run(program, Settings { ..settings, scheduler: :single }, seed) returns single
+      and unhelpful.is_good()
+      and not unhelpful.is_worst_case() {
+    single.is_good()
+      and recovery(single.history.health) is some(sooner)
+      and recovery(unhelpful.history.health) is some(later)
+      and single.history.moves[sooner] <= unhelpful.history.moves[later]
   }
 }
 
