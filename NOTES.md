@@ -1,7 +1,7 @@
 # Notes
 
 ## Open questions about the spec
-- **Should `--hide` leave a variable out of the `state:` line too?** Its ticket says to, of any state that a report writes out. But `--replay` reads that line and needs every variable, so no cycle or example could then be replayed, against rules 4 and 12. Those rules are kept: the `state:` line is always whole.
+- **What if the single run exits with 1, and the unhelpful scheduler's first search meets a mistake in the rules that chance missed?** Rule 14 asks for 1. But its ticket also says that mistakes and exit codes stay as they were unless a search is cut short, and rule 6 says that a bad value is reported. So that mistake still stops the run, with 2. One that's met after a search was cut short gives way to the single run's trouble.
 
 ## Rules that must always hold
 1. A node reads only itself and its neighbors.
@@ -17,6 +17,7 @@
 11. It counts a start under a trouble only if some run from it really meets that trouble.
 12. Each of its examples, when replayed, does what the report says.
 13. Hiding a variable changes nothing about the run itself. Its moves, its counts and its exit code are the same as without `--hide`.
+14. The unhelpful scheduler never does less harm than the single one with the same seed, start and limits. If that exits with 1, so does it, apart from the open question above. If neither has trouble, it takes at least as many moves to recover.
 
 ## Other rules
 - When several conditions hold at a node, the first of those rules in the file fires. The scheduler chooses nodes, never rules.
@@ -28,8 +29,9 @@
 - A seed gives every scheduler the same start. With no `--seed`, one is picked and printed. Trials use one seed after another.
 - Scrambling gives each variable any value that its declaration allows, all equally likely. Ids and links are never corrupted.
 - A rule that leaves every value as it was still counts as a move.
-- A mistake in a rule's assignments stops the run as soon as that rule could fire, even if its node isn't picked, or if only the unhelpful scheduler's search reached that state.
+- A mistake in a rule's assignments stops the run as soon as that rule could fire, even if its node isn't picked, or if only the unhelpful scheduler's search reached that state. The one exception is in the open question.
 - The unhelpful scheduler searches fewer states on larger or denser networks, unless `--search` gives a number. If that cuts a search short, it follows the worst moves that it found and searches again. When it knows of no more harm, it picks at random.
+- If its run has no trouble and its search was cut short, it makes the single run too, and reports that one's moves if they do more harm, up to the end of any cycle. A mistake in that single run stops it.
 - One run searches at most ten times that many states, and five more for each step. Once it has used those, its searches are shorter.
 - The watch doesn't end while the unhelpful scheduler knows a way to a relapse.
 - Under the unhelpful scheduler, a summary of trials ends by counting the runs whose own reports say "No order of single moves", and those whose reports say "A worse order of moves may exist". A run with any trouble is in neither, and nor is one that starts with no move to make. A count of 0 is left out.
@@ -44,6 +46,6 @@
 - A rule may list a neighbor's neighbors and compare them with other nodes, but can't read anything from them.
 - Only a name that depends on its node may follow a dot. `n.K` is refused for a constant, and so is `n.d` for a `def` that never uses its own node.
 - A brief timeline shows the first and last 15 steps up to just after recovery, and those at the first relapse and at a cycle's ends. It's left out if the nodes would take more than 100 columns, with just the variables that are shown.
-- `--hide` leaves a variable out of the timeline and the `Last state:` line. Whether two states are the same, as in a cycle or at the end of a replay, still depends on every variable.
+- `--hide` leaves a variable out of the timeline and the `Last state:` line, and never out of the `state:` line. Whether two states are the same, as in a cycle or at the end of a replay, still depends on every variable.
 - The names after `--hide` are checked once the network, the rules and `--set` have been accepted, even if the report would show no values. The first that isn't a variable is refused, even if the others hide everything.
 - Numbers have 64 bits. An expression is refused if it has about 500 levels of parentheses, or 2,000 levels in all with the definitions that it uses.

@@ -124,6 +124,12 @@ trouble, the report says so, and then no order of single moves from that start d
 Of the runs with no trouble, a summary of `--trials` counts those whose search was complete, and those whose search
 stopped early.
 
+**The unhelpful scheduler never does less harm than chance.** Take the single run with the same seed, start and limits.
+If it exits with 1, so does the unhelpful run, and if neither has trouble, the unhelpful run takes at least as many moves
+to recover. That holds for each trial, and for any `--search`. But a short search may do no more harm than chance, and the
+report then shows the single run's moves. A mistake in the rules may stop the unhelpful run with exit code 2: one that the
+single run meets, one that its first search meets, or, if the single run has no trouble, one that it meets later.
+
 The `healthy` condition is worked out afresh at every step. One that has to visit every node, as a `count` does,
 makes 100,000 steps on 10,000 nodes take most of a minute. Coloring a ring of a million nodes takes about 300 MB.
 
@@ -195,6 +201,9 @@ or very large network that can be many minutes. `stet prove --list-claims` lists
   A replay takes just the turns that it's given.
 - A run ends only if no node can move, the watch is over, it's unhealthy at or past the step limit, an unhealthy cycle
   has closed, or a replay has used all of its turns.
+- If an unhelpful run has no trouble, and doesn't say that no order does worse, then the single run with the same seed, start
+  and limits has none either, and takes no more moves to recover. After a complete search that's only tested, as is which
+  mistakes stop an unhelpful run.
 - The unhelpful scheduler searches at most ten times its `--search` limit of states, and five more each time that it's asked
   for a move. That a run asks it at most once a step isn't proved.
 - The recovery is the start of the last healthy stretch, and the relapses are exactly the steps from healthy to unhealthy.

@@ -1,4 +1,5 @@
 import ./history { recovery, relapses }
+import ./moves { Fault }
 import ./network { ring, tree }
 import ./program { parse }
 import ./run { Run, Settings }
@@ -46,4 +47,49 @@ test "with a small search, it still delays recovery far more than chance does" {
   settings = Settings { scheduler: :single, start: state_of(start), max_steps: 9999, watch: 5 }
   by_chance = recovery(run.run(rules, settings, 0).history.health) else panic("it recovers")
   expect recovery(result.history.health) is some(slow) and slow > 2 * by_chance
+}
+
+test "once a search is cut short, chance's trouble outranks a mistake that chance misses" {
+  // The search counts node 1 down first, and so meets the mistake.
+  source = """
+    var x: 0..9
+    rule wrong: id == 0 and x == 9 and right.x == 2 -> x := 10
+    rule down: x > 0 -> x := x - 1
+    healthy: GOAL
+    """
+  stuck = parse(source.replace("GOAL", "false"), ring(2))
+  expect against(stuck, [9, 9], search: 3).ending == :at_rest
+  expect against(stuck, [9, 9]) fails Fault { .. }
+
+  recovering = parse(source.replace("GOAL", "root.x == 0"), ring(2))
+  expect against(recovering, [9, 9], search: 3) fails Fault { .. }
+}
+
+test "a cycle that's taken from chance ends the run" {
+  // Node 0 flips for as long as node 1 waits, and the search moves node 1 first.
+  source = """
+    var x: 0..3
+    rule flip: id == 0 and right.x < 3 -> x := 1 - x
+    rule up: id == 1 and x < 3 -> x := x + 1
+    healthy: root.right.x == 3
+    """
+  rules = parse(source, ring(2))
+  settings = Settings {
+    scheduler: :single,
+    start: state_of([0, 0]),
+    max_steps: 99,
+    watch: 5,
+    search: 2,
+  }
+
+  var cycles = 0
+  for seed in 0..20 {
+    single = run.run(rules, settings, u32(seed))
+    end = single.sighting?.end() else continue
+    result = run.run(rules, Settings { ..settings, scheduler: :unhelpful }, u32(seed))
+    expect result.ending == :cycling and result.coverage == :cut_short(2)
+    cycles += Int(result.history.turns == single.history.turns[..end])
+  }
+
+  expect cycles > 0
 }

@@ -2,7 +2,7 @@
 import random
 import ./adversary { Adversary, Coverage }
 import ./cycle { Lookout, Sighting }
-import ./history { CannotMove, History, recovery, relapses, same_turns_agree }
+import ./history { CannotMove, History, recovery, relapses, replay, same_turns_agree }
 import ./moves { Fault, Snapshot, Turn }
 import ./program { Program }
 import ./script { Script }
@@ -110,39 +110,128 @@ fn scrambled(program: Program, seed: u32) -> State {
   scramble(program.variables, program.network, edit scrambling)
 }
 
+// Whether the run was made with these rules, from the start that was asked for, and with the
+// scheduler's kind of turn.
+spec fn Run.is_as_asked(self, program: Program, settings: Settings, seed: u32) -> Bool {
+  @history.is_of(program)
+    and @history.start == (settings.start else scrambled(program, seed))
+    and every turn in @history.turns {
+      (turn is :everyone) == (settings.scheduler is :simultaneous)
+    }
+}
+
+// Whether the reason that it gives for ending is true.
+spec fn Run.ends_rightly(self, settings: Settings) -> Bool {
+  match @ending {
+    :at_rest => every move in @history.now.moves { move is none }
+    :watched => @history.step() >= settings.watch
+      and every step in @history.step() - settings.watch..=@history.step() { @history.health[step] }
+    :cycling => settings.scheduler is not :single
+      and @sighting is some(sighting)
+      and sighting.end() == @history.step()
+    :out_of_steps => not @history.now.is_healthy and @history.step() >= settings.max_steps
+    :replayed => false
+  }
+}
+
 pub fn run(program: Program, settings: Settings, seed: u32) -> Run {
   proved require settings.suit(program)
+  claim if succeeds {
+    result.is_as_asked(program, settings, seed) and result.ends_rightly(settings)
+  }
 
-  // It runs these rules from the start that was asked for, with the scheduler's kind of turn.
+  match settings.scheduler {
+    :single | :simultaneous => plain_run(program, settings, seed)
+    :unhelpful => unhelpful_run(program, settings, seed)
+  }
+}
+
+fn plain_run(program: Program, settings: Settings, seed: u32) -> Run {
+  proved require settings.suit(program)
+  claim if succeeds {
+    result.is_as_asked(program, settings, seed) and result.ends_rightly(settings)
+  }
+
+  var nobody: Adversary? = none
+  play(program, settings, seed, edit nobody)
+}
+
+// A search that's cut short can miss harm that chance would do, so the single scheduler's run is
+// made too, and taken if it's worse.
+fn unhelpful_run(program: Program, settings: Settings, seed: u32) -> Run {
+  proved require settings.suit(program), settings.scheduler is :unhelpful
+  claim if succeeds {
+    result.is_as_asked(program, settings, seed) and result.ends_rightly(settings)
+  }
+
+  single = Settings { ..settings, scheduler: :single }
+  var adversary: Adversary? = Adversary(settings.search else default_limit(program.network))
+  searched = play(program, settings, seed, edit adversary) catch fault {
+    // A complete search meets every mistake, so one that comes later shows that it was cut short.
+    if adversary?.coverage is none { fail fault }
+    by_chance = plain_run(program, single, seed) catch Fault(_) { fail fault }
+    if by_chance.is_good() { fail fault }
+    return by_chance.adopted(program, adversary?.coverage)
+  }
+
+  if not searched.is_good() or searched.is_worst_case() { return searched }
+
+  by_chance = plain_run(program, single, seed)
+  if by_chance.is_good() and by_chance.moves_to_recover() <= searched.moves_to_recover() {
+    return searched
+  }
+
+  by_chance.adopted(program, searched.coverage)
+}
+
+fn Run.moves_to_recover(self) -> Int {
+  @history.moves[recovery(@history.health) else panic("a good run ends healthy")]
+}
+
+// A single run as the unhelpful scheduler would make it, which ends when a cycle closes.
+fn Run.adopted(take self, program: Program, coverage: Coverage?) -> Run {
+  proved require @history.is_of(program)
   claim if succeeds {
     result.history.is_of(program)
-      and result.history.start == (settings.start else scrambled(program, seed))
-      and every turn in result.history.turns {
-        (turn is :everyone) == (settings.scheduler is :simultaneous)
+      and result.history.start == @history.start
+      and result.history.turns.is_prefix_of(@history.turns)
+      and if @sighting is none {
+        identical(result.history, @history) and result.ending == @ending and result.sighting is none
+      } else {
+        result.ending is :cycling
+          and result.sighting is some(found)
+          and found.end() == result.history.step()
       }
   }
 
-  // The reason that it gives for ending is true.
+  sighting = @sighting else return Run { ..self, coverage }
+  history = replay(program, @history.start, @history.turns[..sighting.end()]) catch CannotMove(_) {
+    panic("the same turns can be taken again")
+  }
+
+  proof same_turns_agree(history, @history, 0)
+  Run { history, ending: :cycling, sighting, coverage }
+}
+
+// Takes the adversary's moves, if there's one and it knows of any, and otherwise the scheduler's.
+fn play(program: Program, settings: Settings, seed: u32, edit adversary: Adversary?) -> Run {
+  proved require settings.suit(program)
+  proved require adversary is none or settings.scheduler is :unhelpful
   claim if succeeds {
-    history = result.history
-    match result.ending {
-      :at_rest => every move in history.now.moves { move is none }
-      :watched => history.step() >= settings.watch
-        and every step in history.step() - settings.watch..=history.step() { history.health[step] }
-      :cycling => settings.scheduler is not :single
-        and result.sighting is some(sighting)
-        and sighting.end() == history.step()
-      :out_of_steps => not history.now.is_healthy and history.step() >= settings.max_steps
-      :replayed => false
-    }
+    result.is_as_asked(program, settings, seed) and result.ends_rightly(settings)
   }
 
   var progress = Progress(program, settings.start else scrambled(program, seed))
   var scheduling = random.stream(seed, 1), healthy_states = 0
-  var adversary = Adversary(settings.search else default_limit(program.network))
   loop {
     spec step = progress.history.step()
 
+    invariant progress.history.start == (settings.start else scrambled(program, seed))
+    invariant every turn in progress.history.turns {
+      (turn is :everyone) == (settings.scheduler is :simultaneous)
+    }
+
+    invariant adversary is none or settings.scheduler is :unhelpful
     invariant 0 <= healthy_states <= step
     invariant every earlier in step - healthy_states..step { progress.history.health[earlier] }
     invariant if progress.sighting is some(found) and settings.scheduler is not :single {
@@ -153,14 +242,14 @@ pub fn run(program: Program, settings: Settings, seed: u32) -> Run {
     ending = progress.ending(healthy_states, settings)
 
     // The watch goes on for as long as the adversary knows of more harm to do.
-    if settings.scheduler is :unhelpful and (ending is none or ending == :watched) {
-      if adversary.next_move(program, progress.history.now) is some(node) {
+    if edit adversary is some(searcher) and (ending is none or ending == :watched) {
+      if searcher.next_move(program, progress.history.now) is some(node) {
         progress = progress.advanced(program, :one(node))
         continue
       }
     }
 
-    if ending is some(reason) { return progress.end(reason, adversary.coverage) }
+    if ending is some(reason) { return progress.end(reason, adversary?.coverage) }
 
     turn = match settings.scheduler {
       :single | :unhelpful => any_one(progress.history.now, edit scheduling)
