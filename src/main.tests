@@ -136,6 +136,34 @@ test "bad input is refused with 2" with scenarios {
   })
 }
 
+test "a chain of comparisons is refused, unless it has parentheses" with scenarios {
+  with_tool(() => {
+    chain = """
+      var b: bool
+      def agreed = left.b == b == right.b
+      rule clear: b and not agreed -> b := false
+      healthy: all(n in nodes: n.agreed)
+      """
+    write_file("chain", chain)
+    expect run_command("chain --ring 3 --seed 1") == CommandResult {
+      exit_code: 2,
+      stderr: """
+        chain:2:26: comparisons can't be chained: join them with 'and', or add parentheses
+          def agreed = left.b == b == right.b
+                                   ^
+
+        """,
+    }
+
+    write_file("pair", chain.replace("left.b == b", "(left.b == b)"))
+    expect_report("pair --ring 3 --scheduler simultaneous --seed 1 --start b=true,true,false", 1, [
+      "Stuck after 2 moves in 1 step: the network is unhealthy, and no node can move.",
+      "No relapses.",
+      "Last state: b=false,false,false",
+    ])
+  })
+}
+
 test "a ring or a tree of more than 10,000,000 nodes is refused" with scenarios {
   with_tool(() => {
     for size in ["10000001", "1000000000", "4000000000", "5000000000", "9".repeat(50)] {
