@@ -1,3 +1,4 @@
+import random
 import ./network { Node, ring, tree }
 import ./state { State }
 
@@ -57,6 +58,56 @@ test "a mistake is found where it is" {
     ("abs(-9223372036854775807 - 1)", 0, "this doesn't fit in 64 bits"),
   )
   expect value(source) fails Mistake { at, message }
+}
+
+const chained = "comparisons can't be chained: join them with 'and', or add parentheses"
+
+// Text, and where each comparison in it is that follows another with nothing to set them apart.
+type Phrase { text: Text = "", chains: List<Int> = [] }
+
+// Each clause has one comparison or a chain. Only a chain's sides may differ in type.
+fn Phrase.add_condition(edit self, depth: Int, edit rng: random.Rng) {
+  for clause in 0..rng.between(1, 2) {
+    if clause > 0 { @text.add([" and ", " or "][rng.below(2)]) }
+    if rng.chance(0.3) { @text.add("not ") }
+
+    is_numeric = rng.chance(0.5)
+    comparisons = if rng.chance(0.2) { rng.between(2, 3) } else { 1 }
+    @add_side(is_numeric, depth, edit rng)
+    for done in 0..comparisons {
+      if done > 0 { @chains.push(@text.size + 1) }
+      symbols = if is_numeric or comparisons > 1 { 6 } else { 2 }
+      @text.add([" == ", " != ", " < ", " <= ", " > ", " >= "][rng.below(symbols)])
+      @add_side(if comparisons > 1 { rng.chance(0.5) } else { is_numeric }, depth, edit rng)
+    }
+  }
+}
+
+fn Phrase.add_side(edit self, is_numeric: Bool, depth: Int, edit rng: random.Rng) {
+  if depth == 0 or rng.chance(0.6) {
+    return @text.add(if is_numeric { ["1", "-id", "2 * N + 1"][rng.below(3)] } else { "true" })
+  }
+
+  (before, after) = match (is_numeric, rng.chance(0.5)) {
+    (true, true) => ("1 + count(k{depth} in 0..1: ", ")")
+    (true, false) => ("(if ", " then 1 else 2)")
+    (false, true) => ("any(k{depth} in neighbors where ", ": true)")
+    (false, false) => ("(", ")")
+  }
+
+  @text.add(before)
+  @add_condition(depth - 1, edit rng)
+  @text.add(after)
+}
+
+test "a condition is refused at its first chain, and accepted if it has none" (seed: u32) {
+  var rng = random.new(seed), phrase = Phrase {}
+  phrase.add_condition(2, edit rng)
+  if phrase.chains.first() is some(at) {
+    expect value(phrase.text) fails Mistake { at, message: chained }
+  } else {
+    expect value(phrase.text) is 0 | 1
+  }
 }
 
 test "the least number has a remainder" { expect value("(-9223372036854775807 - 1) % -1") == 0 }
