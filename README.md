@@ -175,6 +175,8 @@ Declare each name before it's used. Line breaks don't matter, and `#` starts a c
 A SET is `neighbors`, `children`, `n.neighbors`, `n.children`, `nodes` or a range such as `0..degree`,
 and may be followed by `where CONDITION`.
 
+Comparisons can't be chained, so `1 < x < 4` and `a == b == c` are refused. Write `1 < x and x < 4`, or `(a == b) == c`.
+
 A rule that could read past its node's neighbors, as `left.left.x`, `root.x` and `nodes` do, is refused
 before anything runs, even if it does so through a `def`. A value outside a variable's declaration, a division by
 zero, an overflow, a read from `none`, and a `min`, `max` or `first` number with nothing to choose from
@@ -235,8 +237,8 @@ or very large network that can be many minutes. `stet prove --list-claims` lists
   or the recovery in the most moves that it's said to be.
 
 **Only tested:**
-- That the text of the rules means what this page says, including the values of expressions, and that a rule which
-  reads only nearby is accepted. Made-up rules are compared with a plain interpreter, on rings, trees and graphs.
+- That the text of the rules means what this page says, including the values of expressions, that a chain of comparisons is
+  refused, and that a rule which reads only nearby is accepted. Made-up rules are compared with a plain interpreter, on rings, trees and graphs.
 - That a network has the shape that was asked for, scrambling's odds, the schedulers' choices, and the unhelpful
   scheduler's "no order does worse".
 - That `--every-start` counts a start under *every* trouble that it can meet, and that "at most" is no higher than it need be.

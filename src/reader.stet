@@ -220,6 +220,11 @@ fn Reader.operation(edit self, lowest: Int) -> Typed {
   while infix_level(@tokens.peek().text) is some(level) and level >= lowest {
     symbol = @tokens.next()
     right = @operation(level + 1)
+    if level == comparing and infix_level(@tokens.peek().text) == comparing {
+      fail @tokens.peek()
+        .mistake("comparisons can't be chained: join them with 'and', or add parentheses")
+    }
+
     left = combine(left, symbol, right)
   }
 

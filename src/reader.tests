@@ -29,6 +29,7 @@ test "operators bind as in arithmetic and logic" {
     ("true or true and false", 1),
     ("not 1 == 2 and false", 0),
     ("(1 < 2) != false", 1),
+    ("true == not 1 == 2", 1),
     ("if 1 > 2 then 3 else if true then 4 else 5 + 1", 4),
   )
   expect value(source) == expected
@@ -47,7 +48,8 @@ test "only the side that's needed is worked out" {
 test "a mistake is found where it is" {
   (source, at, message) = each(
     ("1 + true", 4, "expected a number, but this is true or false"),
-    ("1 < 2 < 3", 0, "expected a number, but this is true or false"),
+    ("1 < 2 < 3", 6, chained),
+    ("(1 < 2) < 3", 0, "expected a number, but this is true or false"),
     ("true == 1", 8, "expected true or false, but this is a number"),
     ("if true then 1 else false", 20, "expected a number, but this is true or false"),
     ("(1 + ", 4, "expected a value, but found the end of the file"),
