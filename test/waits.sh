@@ -1,0 +1,39 @@
+#!/bin/sh
+# Runs the built program, $PROGRAM, on rules and networks where careless work would take minutes.
+set -e
+
+# Expects this exit code and this line in the report, from a run that should take a few seconds.
+expect_soon() {
+  expected_code=$1
+  line=$2
+  shift 2
+  code=0
+  timeout 30 "$PROGRAM" "$@" --seed 1 > report || code=$?
+  [ "$code" != 124 ] || { echo "$*: still running after 30 seconds"; exit 1; }
+  [ "$code" = "$expected_code" ] || { echo "$*: exited with $code"; exit 1; }
+  grep -q "^$line" report || { echo "$*: expected '$line'"; exit 1; }
+}
+
+# Each of these definitions uses the one before it three times.
+{
+  echo 'var hops: 0..N  def d0 = if id == 0 then 0 else N'
+  for i in $(seq 15); do
+    echo "def d$i = min(d$((i - 1)), 1 + min(n in neighbors: n.d$((i - 1))))"
+  done
+  echo 'def want = if id == 0 then 0 else min(1 + min(n in neighbors: n.hops), N)'
+  echo 'rule repair: hops != want -> hops := want'
+  echo 'healthy: all(n in nodes: n.hops == n.d15)'
+} > distance.rules
+
+expect_soon 0 'Recovered after 102 moves, and stayed healthy until' distance.rules --ring 30
+
+# This one reads every node, and is used for every node.
+cat > clock.rules <<'RULES'
+var clock: 0..999999
+def latest = max(n in nodes: n.clock)
+rule tick: true -> clock := (max(clock, max(n in neighbors: n.clock)) + 1) % 1000000
+healthy: all(n in nodes: n.clock == latest)
+RULES
+
+in_step='Recovered after 85,000 moves in 17 steps, and stayed healthy for the 1,000 steps watched'
+expect_soon 0 "$in_step" clock.rules --tree 5000 --scheduler simultaneous
