@@ -37,3 +37,14 @@ RULES
 
 in_step='Recovered after 85,000 moves in 17 steps, and stayed healthy for the 1,000 steps watched'
 expect_soon 0 "$in_step" clock.rules --tree 5000 --scheduler simultaneous
+
+# A definition that's the same at every node may be used through others, and may read no variable.
+sed '/^healthy/d' clock.rules > layers.rules
+cat >> layers.rules <<'RULES'
+def whole = sum(k in 1..N: k)
+def leader = first(n in nodes: n.id == N - 1)
+def current = clock == latest and id < whole and leader.clock == clock
+healthy: count(n in nodes: n.current) == N
+RULES
+
+expect_soon 0 "$in_step" layers.rules --tree 5000 --scheduler simultaneous
