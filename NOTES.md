@@ -45,6 +45,7 @@
 - In any file, a line may end with LF, CR LF or CR.
 - A rule may list a neighbor's neighbors and compare them with other nodes, but can't read anything from them.
 - A chain is refused at its second operator, whatever the types of its sides. A `not` or an `else` takes the whole comparison after it, so `a == not b == c` is no chain.
+- A definition is worked out only where its value is needed, so a mistake in it stops nothing until then.
 - Only a name that depends on its node may follow a dot. `n.K` is refused for a constant, and so is `n.d` for a `def` that never uses its own node.
 - A brief timeline shows the first and last 15 steps up to just after recovery, and those at the first relapse and at a cycle's ends. It's left out if the nodes would take more than 100 columns, with just the variables that are shown.
 - `--hide` leaves a variable out of the timeline and the `Last state:` line, and never out of the `state:` line. Whether two states are the same, as in a cycle or at the end of a replay, still depends on every variable.

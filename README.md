@@ -239,6 +239,7 @@ or very large network that can be many minutes. `stet prove --list-claims` lists
 **Only tested:**
 - That the text of the rules means what this page says, including the values of expressions, that a chain of comparisons is
   refused, and that a rule which reads only nearby is accepted. Made-up rules are compared with a plain interpreter, on rings, trees and graphs.
+  Long chains of definitions are compared with a table of their values and mistakes.
 - That a network has the shape that was asked for, scrambling's odds, the schedulers' choices, and the unhelpful
   scheduler's "no order does worse".
 - That `--every-start` counts a start under *every* trouble that it can meet, and that "at most" is no higher than it need be.

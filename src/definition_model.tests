@@ -33,10 +33,11 @@ fn total(row: Row, nodes: [Int]) -> Int? {
 
 fn Link.value(self, last: Row, shape: Shape, x: [Int], node: Int) -> Int? {
   match self {
-    :doubled => (3 * (try last[node]) + 1) % 101
-    :guarded => last[node].map(own => if own % 2 == 0 { own + x[node] } else { 100 - own % 100 })
-    :around => (try total(last, shape.neighbors(node) + [node])) % 101
-    :everywhere => (try total(last, shape.nodes() + [0])) % 101
+    :doubled => (3 * (try last[node]) + 1).floor_mod(101)
+    :guarded =>
+      last[node].map(own => if own % 2 == 0 { own + x[node] } else { 100 - own.floor_mod(100) })
+    :around => (try total(last, shape.neighbors(node) + [node])).floor_mod(101)
+    :everywhere => (try total(last, shape.nodes() + [0])).floor_mod(101)
     :risky => {
       own = try last[node]
       if node == 0 { own } else if own == 7 { none } else { own + 1.floor_div(own - 7) }

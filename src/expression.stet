@@ -28,7 +28,8 @@ pub type Expression =
   | choose(condition: Expression, yes: Expression, no: Expression)
   | own(Fact)
   | variable(Size)
-  | definition(index: Size, height: Int)
+  // A shared definition has the same value at every node.
+  | definition(index: Size, height: Int, is_shared: Bool)
   | of(node: Expression, attribute: Expression, at: Size)  // The attribute, at that node.
   | item(depth: Size)  // The current item of a fold. The innermost fold has depth 0.
   | fold(Box<Fold>)
@@ -55,14 +56,26 @@ pub data Fold {
 // A whole expression, and where it starts in the rules.
 pub data Formula { expression: Expression, at: Size }
 
+// A definition that has fewer parts than this to work out is quicker to repeat than to remember.
+const worth_remembering = 64
+
+// Works out one formula, in one state.
 type Evaluator<V: Values> {
   definitions: [Expression],
   network: read Network,
   values: read V,
   items: List<Int> = [],
+  // The values of definitions, by their index and node. A shared one has no node.
+  known: Map<(Size, Node?), Int> = Map(),
+  work: Int = 0,  // How many parts have been worked out.
   scope: ProofOnly<Scope>,
 }
   claim @scope.describes(@definitions), @scope.points_nearby(@values, @network)
+  claim every key, value in @known {
+    if key.1 is some(node) {
+      is_within(@network, node, value, @scope.definition_distance(key.0))
+    }
+  }
 
 spec fn Evaluator.distances(self, here: Node) -> [Int] {
   @items.map(item => links_between(@network, here, item))
@@ -102,7 +115,7 @@ pub fn Expression.height(self) -> Int {
 
   1 + match self {
     :number(_) | :own(_) | :variable(_) | :item(_) => 0
-    :definition(_, height) => height
+    :definition(_, height, _) => height
     :binary(_, a, b, _) | :of(a, b, _) => max(a.height(), b.height())
     :choose(a, b, c) => max(a.height(), max(b.height(), c.height()))
     :fold(fold) => {
@@ -123,6 +136,7 @@ fn Evaluator.value(edit self, expression: Expression, here: Node) -> Int {
       and is_within(@network, here, result, @scope.distance(expression, @distances(here)))
   }
 
+  @work += 1
   match expression {
     :number(value) => value
     :binary(operator, left, right, at) =>
@@ -132,11 +146,7 @@ fn Evaluator.value(edit self, expression: Expression, here: Node) -> Int {
     }
     :own(fact) => fact.value(@network, here)
     :variable(index) => @values.get(index, here)
-    :definition(index, _) => {
-      definition = @definitions[index]
-      proof never_further(definition, @scope, @distances(here), @scope, [])
-      @value(definition, here)
-    }
+    :definition(index, _, is_shared) => @definition(index, is_shared, here)
     :of(node, attribute, at) => {
       there = as_node(@value(node, here), at)
       proof never_further(attribute, @scope, @distances(there), @scope, [])
@@ -145,6 +155,29 @@ fn Evaluator.value(edit self, expression: Expression, here: Node) -> Int {
     :item(depth) => @items[@items.size - 1 - depth]
     :fold(fold) => @fold(fold, here)
   }
+}
+
+// Definitions build on each other, so working out each use afresh could take exponential time. One
+// is still worked out only when it's needed, since it may have a mistake.
+fn Evaluator.definition(edit self, index: Size, is_shared: Bool, here: Node) -> Int {
+  proved require @can_work_out(:definition(index, 0, is_shared), here, [])
+  claim if succeeds {
+    @items == old @items
+      and (is_shared or is_within(@network, here, result, @scope.definition_distance(index)))
+  }
+
+  key: (Size, Node?) = (index, if is_shared { none } else { here })
+  if not @known.is_empty() and @known.get(key) is some(value) {
+    @work += worth_remembering  // Whatever uses it is worth remembering too.
+    return value
+  }
+
+  definition = @definitions[index]
+  work_before = @work
+  proof never_further(definition, @scope, @distances(here), @scope, [])
+  value = @value(definition, here)
+  if @work - work_before >= worth_remembering { @known[key] = value }
+  value
 }
 
 fn as_node(value: Int, at: Size) -> Node {

@@ -181,7 +181,10 @@ fn Program.read_definition(edit self, edit reader: Reader) {
   name = reader.tokens.name()
   reader.tokens.skip("=")
   typed = reader.any_formula(:definition)
-  expression = Expression.definition(@definitions.size, reader.height)
+
+  // A value that's known to be a nearby node isn't shared, so that it's near wherever it's used.
+  is_shared = not reader.needs.own_node and typed.type is not :node(:zero | :one)
+  expression = Expression.definition(@definitions.size, reader.height, is_shared)
   spec bounds = Bounds { distance: typed.type.distance(), reach: Int(reader.needs.reach) }
   reader.extend_scope(proof_only(Scope { ..@scope, definitions: @scope.definitions + [bounds] }))
   proof still_holds(self, reader.scope)

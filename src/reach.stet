@@ -29,11 +29,7 @@ pub spec fn Scope.distance(self, expression: Expression, items: [Int]) -> Int {
     } else {
       far
     }
-    :definition(index, _) => if index < @definitions.size {
-      min(@definitions[index].distance, far)
-    } else {
-      far
-    }
+    :definition(index, _, is_shared) => if is_shared { far } else { @definition_distance(index) }
     :of(node, attribute, _) => min(@distance(node, items) + @distance(attribute, []), far)
     :item(depth) => if depth < items.size {
       max(0, min(items[items.size - 1 - depth], far))
@@ -46,6 +42,10 @@ pub spec fn Scope.distance(self, expression: Expression, items: [Int]) -> Int {
       far
     }
   }
+}
+
+pub spec fn Scope.definition_distance(self, index: Size) -> Int {
+  if index < @definitions.size { min(@definitions[index].distance, far) } else { far }
 }
 
 pub spec fn Scope.item_distance(self, set: Items, items: [Int]) -> Int {
@@ -65,7 +65,7 @@ pub spec fn Scope.reach(self, expression: Expression, items: [Int]) -> Int {
     :number(_) | :own(_) | :variable(_) | :item(_) => 0
     :binary(_, a, b, _) => max(@reach(a, items), @reach(b, items))
     :choose(a, b, c) => max(@reach(a, items), max(@reach(b, items), @reach(c, items)))
-    :definition(index, _) => if index < @definitions.size {
+    :definition(index, _, _) => if index < @definitions.size {
       min(@definitions[index].reach, far)
     } else {
       far
