@@ -48,3 +48,26 @@ healthy: count(n in nodes: n.current) == N
 RULES
 
 expect_soon 0 "$in_step" layers.rules --tree 5000 --scheduler simultaneous
+
+# The unhelpful scheduler, where some node has a great many neighbors.
+cat > tree.rules <<'RULES'
+var hops: 0..N
+var next: neighbor
+def nearest = min(n in neighbors: n.hops)
+def right_hops = if id == 0 then 0 else min(nearest + 1, N)
+def right_next = if id == 0 then none else first(n in neighbors: n.hops == nearest)
+def correct = hops == right_hops and next == right_next
+rule repair: not correct -> hops := right_hops, next := right_next
+healthy: all(n in nodes: n.correct and n.hops < N)
+RULES
+
+star() { seq 0 $(($1 - 2)) | sed "s/\$/ $(($1 - 1))/"; }
+clique() { for node in $(seq 0 $(($1 - 2))); do seq -s ' ' "$node" $(($1 - 1)); done; }
+
+for shape in 'star 200' 'clique 100' 'star 300' 'clique 150'; do
+  $shape > "$shape"
+  expect_soon 0 'Recovered after' tree.rules --graph "$shape" --scheduler unhelpful
+done
+
+expect_soon 1 '1  reached the step limit' tree.rules --graph 'star 200' --scheduler unhelpful \
+  --trials 1 --steps 500
