@@ -32,7 +32,8 @@
 - A mistake in a rule's assignments stops the run as soon as that rule could fire, even if its node isn't picked, or if only the unhelpful scheduler's search reached that state. The one exception is in the open question.
 - The unhelpful scheduler searches fewer states on larger or denser networks, unless `--search` gives a number. If that cuts a search short, it follows the worst moves that it found and searches again. When it knows of no more harm, it picks at random.
 - If its run has no trouble and its search was cut short, it makes the single run too, and reports that one's moves if they do more harm, up to the end of any cycle. A mistake in that single run stops it.
-- One run searches at most ten times that many states, and five more for each step. Once it has used those, its searches are shorter.
+- One run searches at most ten times that many states, and five more for each step. Once it has used those, its searches are shorter. The five stop at a total that's smaller on denser networks, about 3,000 on a complete graph of 100 nodes and 7,500,000 on a ring, and then it picks at random.
+- A search tries first the move that leaves the most nodes able to move. Once one has been cut short, the later ones don't work that out for a node whose neighbors have more than 64 links in all.
 - The watch doesn't end while the unhelpful scheduler knows a way to a relapse.
 - Under the unhelpful scheduler, a summary of trials ends by counting the runs whose own reports say "No order of single moves", and those whose reports say "A worse order of moves may exist". A run with any trouble is in neither, and nor is one that starts with no move to make. A count of 0 is left out.
 - `--every-start` counts a start under each trouble that some run from it can meet, however late. Its "at most" is exact, and covers just the starts that must recover. The most steps may come from another start than the most moves.

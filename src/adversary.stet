@@ -2,9 +2,9 @@
 // all those that never recover, then a relapse, and otherwise the slowest recovery.
 import graph { Graph }
 import ./moves { Snapshot }
-import ./network { Node }
+import ./network { Network, Node }
 import ./program { Program }
-import ./search { Explored, SearchLimit, explore }
+import ./search { Explored, Ranking, SearchLimit, affordable_states, default_limit, explore }
 
 // What the search from the start of a run established.
 pub type Coverage =
@@ -12,21 +12,28 @@ pub type Coverage =
   | failure                  // It found a deadlock, an unhealthy cycle or a relapse.
   | cut_short(states: Size)  // It found none of those before its limit.
 
-// A whole run may search as many states as this many full searches, and a few more for each step.
+// A whole run may search as many states as this many full searches, and a few more for each step,
+// until those are as many as the network affords.
 const full_searches = 10
 const states_per_step = 5
 
 pub type Adversary {
   limit: SearchLimit,
-  planned: List<Node> = [],  // The next move is last.
-  steps: Int = 0,            // How often it has been asked for a move.
-  searched: Int = 0,         // The states in all of its searches.
+  affordable: Size,
+  planned: List<Node> = [],   // The next move is last.
+  steps: Int = 0,             // How often it has been asked for a move.
+  searched: Int = 0,          // The states in all of its searches.
+  ranking: Ranking = :exact,  // It's quick once a search has been cut short.
   pub readonly coverage: Coverage? = none,
 }
   // However the rules behave, searching adds only a little to each step of a long run.
   claim @searched <= full_searches * @limit + states_per_step * @steps
+  // Nor does it go on without end where each state is costly.
+  claim @searched <= full_searches * @limit + @affordable
 
-pub fn Adversary.new(limit: SearchLimit) -> Adversary { Adversary { limit } }
+pub fn Adversary.new(network: Network, limit: SearchLimit?) -> Adversary {
+  Adversary { limit: limit else default_limit(network), affordable: affordable_states(network) }
+}
 
 // Returns none if it knows of no way to reach another unhealthy state. A move that it returns has
 // to be made before the next call.
@@ -40,9 +47,10 @@ pub fn Adversary.next_move(edit self, program: Program, now: Snapshot) -> Node? 
 
   @steps += 1
   may_do_more = @coverage is none or (@coverage is not :slowest(_) and not now.is_healthy)
-  if @planned.is_empty() and may_do_more {
-    allowance = full_searches * @limit + states_per_step * @steps - @searched
-    explored = explore(program, now.state, min(@limit, allowance))
+  allowance = full_searches * @limit + min(states_per_step * @steps, @affordable) - @searched
+  if @planned.is_empty() and may_do_more and allowance > 0 {
+    explored = explore(program, now.state, min(@limit, allowance), @ranking)
+    if not explored.is_complete { @ranking = :quick }
     @searched += explored.visits.size
     (path, coverage) = worst_path(explored)
     @planned = movers_along(explored, path).reversed()

@@ -215,7 +215,7 @@ fn check_against_chance(seed: u32) -> (Bool, Int)? {
   unhelpful = run.run(rules, settings, seed) catch Fault(_) {
     // Only a mistake that the first search meets, before it's cut short, outranks chance's trouble.
     expect single.is_good()
-      or explore(rules, single.history.start, settings.search else 1) fails Fault { .. }
+      or explore(rules, single.history.start, settings.search else 1, :exact) fails Fault { .. }
     return harm(single)
   }
 

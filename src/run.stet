@@ -6,7 +6,7 @@ import ./history { CannotMove, History, recovery, relapses, replay, same_turns_a
 import ./moves { Fault, Snapshot, Turn }
 import ./program { Program }
 import ./script { Script }
-import ./search { SearchLimit, default_limit }
+import ./search { SearchLimit }
 import ./state { State, scramble }
 
 pub type Scheduler = single | simultaneous | unhelpful
@@ -165,7 +165,7 @@ fn unhelpful_run(program: Program, settings: Settings, seed: u32) -> Run {
   }
 
   single = Settings { ..settings, scheduler: :single }
-  var adversary: Adversary? = Adversary(settings.search else default_limit(program.network))
+  var adversary: Adversary? = Adversary(program.network, settings.search)
   searched = play(program, settings, seed, edit adversary) catch fault {
     // A complete search meets every mistake, so one that comes later shows that it was cut short.
     if adversary?.coverage is none { fail fault }

@@ -22,12 +22,19 @@ pub type SearchLimit = Size where it >= 1
 // For each node that can move, how many more nodes could move once it had.
 type Gains = List<Int?>
 
+// How gains are found. To be exact, a node's move is tried and each neighbor's worked out again,
+// which on a dense network costs far more than the rest of a search. So a quick search leaves a
+// gain at 0 wherever that would read more than `max_reads` nodes.
+pub type Ranking = exact | quick
+
+const max_reads = 64
+
 // A state whose moves are being tried, from the last to the first.
 type Frame { number: Size, state: State, gains: Gains, untried: List<Node> }
 
 // Stops at `limit` states. It goes depth first through unhealthy states and leaves healthy ones for
 // later, so that even a search that's cut short has followed one bad run a long way.
-pub fn explore(program: Program, start: State, limit: SearchLimit) -> Explored {
+pub fn explore(program: Program, start: State, limit: SearchLimit, ranking: Ranking) -> Explored {
   proved require program.allows(start)
   claim if succeeds { result.visits.size <= limit }
 
@@ -37,7 +44,7 @@ pub fn explore(program: Program, start: State, limit: SearchLimit) -> Explored {
   later.push_back(start)
 
   while later.pop_front() is some(first) {
-    stack.push(open(numbers[first], first, gains_in(program, first), edit visits))
+    stack.push(open(numbers[first], first, gains_in(program, first, ranking), edit visits))
     while edit stack.last() is some(frame) {
       invariant every state in later { program.allows(state) }
       invariant every each in stack { program.allows(each.state) }
@@ -60,7 +67,7 @@ pub fn explore(program: Program, start: State, limit: SearchLimit) -> Explored {
       if visits[to].is_healthy {
         later.push_back(next)
       } else {
-        gains = gains_after(program, next, frame.gains, node)
+        gains = gains_after(program, next, frame.gains, node, ranking)
         stack.push(open(to, next, gains, edit visits))
       }
     }
@@ -86,39 +93,55 @@ fn by_unrest(gains: Gains) -> List<Node> {
   scored.sorted().map(((_, node)) => node)
 }
 
-fn gains_in(program: Program, state: State) -> Gains {
+fn gains_in(program: Program, state: State, ranking: Ranking) -> Gains {
   proved require program.allows(state)
 
-  size = program.network.size()
-  rescored(program, state, List.filled(size, none), List.filled_by(size, node => node))
+  nodes: List<Node> = List.filled_by(program.network.size(), node => node)
+  rescored(program, state, List.filled(nodes.size, none), nodes, nodes, ranking)
 }
 
 // The gains in a state that one node's move led to. A gain depends on its node's neighbors' moves,
 // so only those within two links of the mover can change.
-fn gains_after(program: Program, state: State, before: Gains, mover: Node) -> Gains {
+fn gains_after(
+  program: Program,
+  state: State,
+  before: Gains,
+  mover: Node,
+  ranking: Ranking,
+) -> Gains {
   proved require program.allows(state)
 
-  network = program.network
-  rescored(program, state, before, network.around(network.around([mover])))
+  stirred = program.network.around([mover])
+  rescored(program, state, before, stirred, program.network.around(stirred), ranking)
 }
 
-// Works out these nodes' gains, given that the rest are right.
-fn rescored(program: Program, state: State, take gains: Gains, nodes: [Node]) -> Gains {
+// Works out the gains of `nodes`, given that the rest are right, and that only those that are
+// stirred can have gained or lost a move.
+fn rescored(
+  program: Program,
+  state: State,
+  take gains: Gains,
+  stirred: [Node],
+  nodes: [Node],
+  ranking: Ranking,
+) -> Gains {
   proved require program.allows(state)
 
   // A gain depends on which neighbors can move now, so that's settled first.
-  moves = nodes.map(node => next_move(program, state, node))
-  for at, node in nodes { gains[node] = moves[at].map(_ => 0) }
+  for node in stirred { gains[node] = next_move(program, state, node).map(_ => 0) }
 
+  network = program.network
   var scratch = copy state
-  for at, node in nodes {
-    move = moves[at] else continue
+  for node in nodes {
+    if gains[node] is none { continue }
+    if ranking is :quick and reads_after(network, node) > max_reads { continue }
+
     before = scratch.columns.map(column => column[node])
-    scratch.set_node(node, move.values)
+    scratch = moved(program, scratch, node)
 
     // Only the node and its neighbors can see the move.
     var gain = Int(next_move(program, scratch, node) is not none) - 1
-    for neighbor in program.network.neighbors(node) {
+    for neighbor in network.neighbors(node) {
       could_move = gains[neighbor] is not none
       gain += Int(next_move(program, scratch, neighbor) is not none) - Int(could_move)
     }
@@ -130,7 +153,20 @@ fn rescored(program: Program, state: State, take gains: Gains, nodes: [Node]) ->
   gains
 }
 
-// Keeps a search under a second. Ranking a state's moves reads each neighborhood once per member.
+// How many nodes this one's neighbors read, when they work out their moves again after its own.
+fn reads_after(network: Network, node: Node) -> Int {
+  network.neighbors(node).sum(neighbor => network.neighbors(neighbor).size)
+}
+
+// About as many states as quick searches can reach in a few seconds, where moves cost the most.
+pub fn affordable_states(network: Network) -> Size {
+  var most = 1
+  for node in 0..network.size() { most = max(most, reads_after(network, node)) }
+  30_000_000 / most
+}
+
+// Keeps a search under a second, unless even 10 states take longer. Ranking a state's moves exactly
+// reads each neighborhood once per member.
 pub fn default_limit(network: Network) -> SearchLimit {
   var work = 0
   for node in 0..network.size() { work += (network.neighbors(node).size + 1).pow(2) }

@@ -20,34 +20,34 @@ RULES
 # Writes a graph of this many nodes, in which a and b are linked if the condition holds.
 make_graph() {
   awk -v n="$1" "BEGIN {
-    srand(1)
     for (a = 0; a < n; a++) { print a; for (b = a + 1; b < n; b++) if ($2) print a, b }
   }" > graph
 }
 
 expect_soon() {
+  expected_code=$1
+  shift
   code=0
-  timeout 30 "$PROGRAM" "$2" --graph graph --scheduler unhelpful --seed 1 --steps 5000 > report ||
-    code=$?
-  [ "$code" != 124 ] || { echo "$2, $shape: still running after 30 seconds"; exit 1; }
-  [ "$code" = "$1" ] || { echo "$2, $shape: exited with $code"; exit 1; }
+  timeout 30 "$PROGRAM" "$@" --graph graph --scheduler unhelpful --seed 1 > report || code=$?
+  [ "$code" != 124 ] || { echo "$1, $shape: still running after 30 seconds"; exit 1; }
+  [ "$code" = "$expected_code" ] || { echo "$1, $shape: exited with $code"; exit 1; }
 }
 
 while read -r size shape; do
   make_graph "$size" "$shape"
   expect_soon 0 hops.rules
-  expect_soon 1 restless.rules
+  expect_soon 1 restless.rules --steps 5000
 done <<'SHAPES'
 100 1
 120 (a + b) % 2
-200 rand() < 0.2 || b == a + 1
+150 (a * 7919 + b * b * 31) % 101 < 20 || b == a + 1
 90 int(a / 45) == int(b / 45) || b == a + 1
 SHAPES
 
-# Around a hub, hops can be made to count up for a long time.
+# Around a hub, hops can be made to count up for longer than any step limit here.
 while read -r size shape; do
   make_graph "$size" "$shape"
-  expect_soon 1 restless.rules
+  expect_soon 1 restless.rules --steps 5000
 done <<'SHAPES'
 1000 a == 0
 1000 a == 500 || b == 500 || b == a + 1
