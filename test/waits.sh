@@ -71,3 +71,14 @@ done
 
 expect_soon 1 '1  reached the step limit' tree.rules --graph 'star 200' --scheduler unhelpful \
   --trials 1 --steps 500
+
+# Single moves on a large ring.
+cat > coloring.rules <<'RULES'
+const most = max(n in nodes: n.degree)
+var color: 0..most
+def clash = any(n in neighbors: n.color == color)
+rule recolor: clash -> color := first(c in 0..degree: all(n in neighbors: n.color != c))
+healthy: all(n in nodes: not n.clash)
+RULES
+
+expect_soon 1 'Not recovered after 100,000 moves' coloring.rules --ring 1000000
