@@ -1,6 +1,7 @@
 // What the rules do: which nodes can move in a state, and the state that their moves lead to.
 import ./neighborhood { Neighborhood }
 import ./network { Node }
+import ./node_set { NodeSet }
 import ./program { Program, Rule }
 import ./state { State }
 import ./tokens { Mistake }
@@ -170,6 +171,7 @@ pub type Snapshot {
   pub readonly state: State,
   pub readonly is_healthy: Bool,
   pub readonly moves: List<Move?>,  // One for each node.
+  pub readonly able: NodeSet,       // The nodes that have a move.
   pub readonly program: ProofOnly<Program>,
 }
   // Every variable is inside its declaration, and no move would take one out.
@@ -180,6 +182,11 @@ pub type Snapshot {
   // The health and every move were worked out from this one state.
   claim is_healthy(@program, @state) returns found and found == @is_healthy
   claim every node, move in @moves { is_next_move(@program, @state, Node(node), move) }
+  claim are_able(@able, @moves)
+
+spec fn are_able(able: NodeSet, moves: [Move?]) -> Bool {
+  able.has.size == moves.size and every node, move in moves { able.has[node] == (move is not none) }
+}
 
 // `returns _` also says that the call doesn't panic, which a move needs if it's to be kept.
 spec fn is_next_move(program: Program, state: State, node: Node, move: Move?) -> Bool {
@@ -198,12 +205,25 @@ pub fn Snapshot.new(program: Program, take state: State) -> Snapshot {
   var moves = List<Move?>()
   for node in 0..program.network.size() { moves.push(next_move(program, state, node)) }
 
-  Snapshot { is_healthy: is_healthy(program, state), state, moves, program: proof_only(program) }
+  var able = NodeSet(moves.size)
+  for node, move in moves { able.set(node, move is not none) }
+
+  Snapshot {
+    is_healthy: is_healthy(program, state),
+    state,
+    moves,
+    able,
+    program: proof_only(program),
+  }
 }
 
 pub fn Snapshot.can_move(self, node: Node) -> Bool { @moves[node] is not none }
 
-pub fn Snapshot.is_at_rest(self) -> Bool { @moves.all(move => move is none) }
+pub fn Snapshot.is_at_rest(self) -> Bool {
+  claim result == every move in @moves { move is none }
+
+  @able.is_empty()
+}
 
 // The nodes that would move in this turn.
 pub fn Snapshot.movers(self, turn: Turn) -> List<Node> {
@@ -216,12 +236,7 @@ pub fn Snapshot.movers(self, turn: Turn) -> List<Node> {
     return if node < @moves.size and @can_move(node) { [node] } else { [] }
   }
 
-  var movers = List<Node>()
-  for node, move in @moves {
-    if move is not none { movers.push(node) }
-  }
-
-  movers
+  @able.list()
 }
 
 // Of the first `size` nodes, only the picked one can move in its turn.
@@ -268,7 +283,7 @@ pub fn Snapshot.after(take self, program: Program, turn: Turn) -> Snapshot {
 
   spec before = self
   movers = @movers(turn)
-  var state = take @state, moves = take @moves
+  var state = take @state, moves = take @moves, able = take @able
   for at, node in movers {
     invariant before.has_moved(state, movers[..at])
 
@@ -287,7 +302,7 @@ pub fn Snapshot.after(take self, program: Program, turn: Turn) -> Snapshot {
   }
 
   for at, node in stirred {
-    invariant moves.size == program.network.size()
+    invariant moves.size == program.network.size(), are_able(able, moves)
     invariant every other, found in moves {
       if found is some(move) { move.fits(program, Node(other)) }
     }
@@ -297,9 +312,16 @@ pub fn Snapshot.after(take self, program: Program, turn: Turn) -> Snapshot {
     }
 
     moves[node] = next_move(program, state, node)
+    able.set(node, moves[node] is not none)
   }
 
-  Snapshot { is_healthy: is_healthy(program, state), state, moves, program: proof_only(program) }
+  Snapshot {
+    is_healthy: is_healthy(program, state),
+    state,
+    moves,
+    able,
+    program: proof_only(program),
+  }
 }
 
 // Whether, in `next`, these nodes have made their moves, and every other is unchanged.

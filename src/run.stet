@@ -347,5 +347,5 @@ fn Progress.ending(self, healthy_states: Int, settings: Settings) -> Ending? {
 fn any_one(now: Snapshot, edit rng: random.Rng) -> Turn {
   claim result is :one(_) and now.count_movers(result) > 0
 
-  :one(rng.choice(now.movers(:everyone)) else panic("a run ends when no node can move"))
+  :one(now.able.nth(rng.below(now.able.size())))
 }
