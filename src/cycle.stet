@@ -1,5 +1,4 @@
 // Finds unhealthy cycles. A fingerprint suggests one, and only a replay can confirm it.
-import splitmix
 import ./history { History, replay, same_turns_agree }
 import ./moves { Snapshot, Turn, is_healthy }
 import ./network { Node }
@@ -53,7 +52,7 @@ pub spec fn Sighting.is_in(self, history: History) -> Bool {
 
 // The unhealthy steps so far, by the fingerprints of their states. Those are far smaller than the
 // states of a large network, but different states can share one.
-pub type Lookout { seen: Map<u64, List<Size>> = Map() }
+pub type Lookout { seen: Map<i128, List<Size>> = Map() }
 
 pub fn Lookout.new() -> Lookout { Lookout {} }
 
@@ -61,8 +60,7 @@ pub fn Lookout.new() -> Lookout { Lookout {} }
 pub spec fn Lookout.has_seen(self, steps: [Snapshot]) -> Bool {
   every step, then in steps {
     then.is_healthy
-      or (@seen.get(fingerprint(then.state)) is some(alike)
-        and any noted in alike { noted == step })
+      or (@seen.get(then.fingerprint) is some(alike) and any noted in alike { noted == step })
   }
 }
 
@@ -80,7 +78,7 @@ pub fn Lookout.notice(edit self, program: Program, history: History) -> Sighting
   state = history.now.state
   if history.now.is_healthy { return none }
 
-  edit alike = @seen.get_or_insert(fingerprint(state), [])
+  edit alike = @seen.get_or_insert(history.now.fingerprint, [])
   for step in alike {
     if history.state_at(program, step) == state {
       cycle = confirm(program, state, history.turns[step..])
@@ -92,20 +90,4 @@ pub fn Lookout.notice(edit self, program: Program, history: History) -> Sighting
 
   alike.push(history.step())
   none
-}
-
-// No node's part of the sum waits for another's, which makes this quick on a large network.
-fn fingerprint(state: State) -> u64 {
-  var hash: u64 = 0
-  for column in state.columns {
-    var offset = hash, sum: u64 = 0
-    for value in column {
-      offset = offset +% splitmix.increment
-      sum = sum +% splitmix.mix(offset +% u64.wrap(value))
-    }
-
-    hash = sum
-  }
-
-  hash
 }

@@ -1,3 +1,4 @@
+import splitmix
 import ./network { ring }
 import ./program { parse }
 import ./samples { coloring, state_of, token_ring }
@@ -33,9 +34,7 @@ test "two states with one fingerprint don't make a cycle" {
   rules = parse("var x: 0..9  rule r: x < 9 -> x := x + 1  healthy: false", ring(2))
   var history = History(rules, state_of([0, 0]))
   history = history.advanced(rules, :one(0))
-  var lookout = Lookout {
-    seen: Map.of_pairs([(fingerprint(history.now.state), List.filled(1, Size(0)))]),
-  }
+  var lookout = Lookout { seen: Map.of_pairs([(history.now.fingerprint, List.filled(1, Size(0)))]) }
 
   expect lookout.notice(rules, history) is none
 }
@@ -50,18 +49,20 @@ test "a node is starved if it can always move and never does" {
 
 test "a cycle doesn't start at another state that has its fingerprint" {
   // Step 1 has the fingerprint of step 0. From there, the run stays put or goes back.
-  (rule, length) = each(("a := 1", 1), ("a := 0, b := 0", 2))
-  twin = Int.wrap(fingerprint(state_of([0])) -% fingerprint(state_of([1])))
+  (rule, length) = each(("a := a", 1), ("a := 0, b := 0", 2))
+
+  // With these values, each variable adds to the fingerprint what the other did with 0.
+  twin = Int.wrap(splitmix.increment <<% 32)
   source = """
-    var a: 0..1  var b: min({twin}, 0)..max({twin}, 0)
-    rule go: a == 0 -> a := 1, b := {twin}
+    var a: min({twin}, 0)..max({twin}, 0)  var b: min({-twin}, 0)..max({-twin}, 0)
+    rule go: a == 0 -> a := {twin}, b := {-twin}
     rule next: true -> {rule}
     healthy: false
     """
   rules = parse(source, network.tree(1, 1))
   var history = History(rules, State { columns: [[0], [0]] }), lookout = Lookout()
   for _ in 0..2 {
-    expect fingerprint(history.now.state) == fingerprint(history.start)
+    expect history.now.fingerprint == Snapshot(rules, history.start).fingerprint
     expect lookout.notice(rules, history) is none
     history = history.advanced(rules, :one(0))
   }

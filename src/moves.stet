@@ -1,4 +1,5 @@
 // What the rules do: which nodes can move in a state, and the state that their moves lead to.
+import ./fingerprint { fingerprint, fingerprint_of, one_term_changes, term }
 import ./neighborhood { Neighborhood }
 import ./network { Node }
 import ./node_set { NodeSet }
@@ -172,6 +173,7 @@ pub type Snapshot {
   pub readonly is_healthy: Bool,
   pub readonly moves: List<Move?>,  // One for each node.
   pub readonly able: NodeSet,       // The nodes that have a move.
+  pub readonly fingerprint: i128,
   pub readonly program: ProofOnly<Program>,
 }
   // Every variable is inside its declaration, and no move would take one out.
@@ -182,7 +184,7 @@ pub type Snapshot {
   // The health and every move were worked out from this one state.
   claim is_healthy(@program, @state) returns found and found == @is_healthy
   claim every node, move in @moves { is_next_move(@program, @state, Node(node), move) }
-  claim are_able(@able, @moves)
+  claim are_able(@able, @moves), @fingerprint == fingerprint_of(@state, @moves.size)
 
 spec fn are_able(able: NodeSet, moves: [Move?]) -> Bool {
   able.has.size == moves.size and every node, move in moves { able.has[node] == (move is not none) }
@@ -210,6 +212,7 @@ pub fn Snapshot.new(program: Program, take state: State) -> Snapshot {
 
   Snapshot {
     is_healthy: is_healthy(program, state),
+    fingerprint: fingerprint(state, moves.size),
     state,
     moves,
     able,
@@ -236,6 +239,10 @@ pub fn Snapshot.movers(self, turn: Turn) -> List<Node> {
     return if node < @moves.size and @can_move(node) { [node] } else { [] }
   }
 
+  // These steps make the proof of the count quick.
+  spec nodes = range_list(0, @moves.size)
+  proof filter_is(nodes, node => @able.has[node])
+  proof count_same(nodes, node => @able.has[node], node => @move_made(node, turn) is not none)
   @able.list()
 }
 
@@ -283,12 +290,17 @@ pub fn Snapshot.after(take self, program: Program, turn: Turn) -> Snapshot {
 
   spec before = self
   movers = @movers(turn)
-  var state = take @state, moves = take @moves, able = take @able
+  var state = take @state, moves = take @moves, able = take @able, total = @fingerprint
   for at, node in movers {
     invariant before.has_moved(state, movers[..at])
+    invariant total == fingerprint_of(state, moves.size)
 
     move = moves[node] else panic("a mover has a move")
+    spec unmoved = state
+    total -= term(state, node)
     state.set_node(node, move.values)
+    total += term(state, node)
+    proof one_term_changes(unmoved, state, moves.size, node)
   }
 
   prove before.leads_to(state, turn)
@@ -317,6 +329,7 @@ pub fn Snapshot.after(take self, program: Program, turn: Turn) -> Snapshot {
 
   Snapshot {
     is_healthy: is_healthy(program, state),
+    fingerprint: total,
     state,
     moves,
     able,
