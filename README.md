@@ -130,9 +130,6 @@ to recover. That holds for each trial, and for any `--search`. But a short searc
 report then shows the single run's moves. A mistake in the rules may stop the unhelpful run with exit code 2: one that the
 single run meets, one that its first search meets, or, if the single run has no trouble, one that it meets later.
 
-The `healthy` condition is worked out afresh at every step. One that has to visit every node, as a `count` does,
-makes 100,000 steps on 10,000 nodes take most of a minute. Coloring a ring of a million nodes takes about 300 MB.
-
 `--start 'x=2,0,1'` replaces the scramble. `--replay` reads a `state:` line and a `turns:` line, from a report
 or from a file of your own, where each turn is a node's number or `all`. `--help` lists the other options.
 
@@ -146,6 +143,20 @@ A summary of `--trials` isn't a report.
 
 The exit code is 0 if the network recovered with no relapse or unhealthy cycle, and 1 if it didn't.
 It's 2 for a mistake in the options, the files or the rules, and 3 if the output couldn't be written.
+
+## Which runs can be slow
+A step runs the rules again only at the nodes that moved and their neighbors. So coloring a ring of a million nodes makes
+100,000 single moves in about a second, and takes about 300 MB. These can still take minutes or more:
+- **A `healthy` condition that visits every node,** as a `count` does, on a large network. It's worked out afresh at every step,
+  so 100,000 steps on 10,000 nodes take most of a minute.
+- **Long or nested folds.** Within one condition or assignment, a costly `def` is worked out once for each node, or just once
+  if it never uses its own node. So give an inner fold a `def`, if it doesn't use the outer one's item. But nothing is kept
+  for the next condition, assignment or step, so a number that never changes is quicker as a `const`.
+- **The unhelpful scheduler on tens of thousands of nodes,** since each state that it searches is a copy of the whole network.
+- **The unhelpful scheduler on a very dense network,** or with a large `--search`. The spanning tree takes about 3 seconds on a
+  complete graph of 100 nodes, and half a minute on one of 300, or on a star of 5,000.
+- **Many steps that each stir much of a large network:** simultaneous steps in which most nodes move, or single moves where
+  nodes have hundreds of neighbors.
 
 ## The language
 Declare each name before it's used. Line breaks don't matter, and `#` starts a comment.
@@ -184,8 +195,8 @@ stop the run, and show the line, the state and the run's seed.
 
 ## What's proved, checked and tested
 The proofs are about runs that finish, and don't stop with a mistake in the rules. That a run never crashes,
-and stops with a mistake only if there's one, is only tested. No proof limits how long a run takes, and on a dense
-or very large network that can be many minutes. `stet prove --list-claims` lists the claims.
+and stops with a mistake only if there's one, is only tested. No proof limits how long a run takes.
+`stet prove --list-claims` lists the claims.
 
 **Proved, of a move:**
 - A rule that's accepted never asks for a variable of a node beyond its neighbors. That covers every part of a rule
@@ -207,7 +218,7 @@ or very large network that can be many minutes. `stet prove --list-claims` lists
   and limits has none either, and takes no more moves to recover. After a complete search that's only tested, as is which
   mistakes stop an unhelpful run.
 - The unhelpful scheduler searches at most ten times its `--search` limit of states, and five more each time that it's asked
-  for a move. That a run asks it at most once a step isn't proved.
+  for a move, up to a total that's set for the network. That a run asks it at most once a step isn't proved.
 - The recovery is the start of the last healthy stretch, and the relapses are exactly the steps from healthy to unhealthy.
 - A run has a cycle to report exactly when an unhealthy state comes up twice, and it reports the first such cycle.
   The two steps that the report names have the same state, and the cycle is what the run did between them.
