@@ -47,10 +47,6 @@ pub proof fn one_term_changes(before: State, after: State, size: Size, node: Nod
   claim fingerprint_of(after, size) - term_of(after, node)
     == fingerprint_of(before, size) - term_of(before, node)
 
-  prove every other in 0..size {
-    other == node or term_of(after, other) == term_of(before, other)
-  }
-
   sum_differs_at(
     range_list(0, size),
     node,

@@ -239,9 +239,8 @@ pub fn Snapshot.movers(self, turn: Turn) -> List<Node> {
     return if node < @moves.size and @can_move(node) { [node] } else { [] }
   }
 
-  // These steps make the proof of the count quick.
+  // This step makes the proof of the count quick.
   spec nodes = range_list(0, @moves.size)
-  proof filter_is(nodes, node => @able.has[node])
   proof count_same(nodes, node => @able.has[node], node => @move_made(node, turn) is not none)
   @able.list()
 }

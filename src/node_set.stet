@@ -20,9 +20,6 @@ spec fn count_in(has: [Bool], block: Int) -> Int {
 proof fn counts_each_node(set: NodeSet, node: Int) {
   require 0 <= node < set.has.size, set.has[node]
   claim set.counts[node / block_size] > 0
-
-  block = node / block_size
-  prove set.has[block * block_size..min((block + 1) * block_size, set.has.size)][node % block_size]
 }
 
 // An empty set, for a network of this size.
@@ -46,11 +43,8 @@ pub fn NodeSet.is_empty(self) -> Bool {
 
   prove every node, is_in in @has {
     if is_in { @counts[node / block_size] > 0 }
-  } by {
-    counts_each_node(self, node)
   }
 
-  prove every count in @counts { count == 0 or @has.has(true) }
   @counts.all(count => count == 0)
 }
 
