@@ -164,6 +164,24 @@ test "a chain of comparisons is refused, unless it has parentheses" with scenari
   })
 }
 
+test "a mistake in a definition stops nothing if its value isn't needed" with scenarios {
+  with_tool(() => {
+    source = """
+      var x: 0..3
+      def share = 6 / x
+      def least = min(n in nodes: n.x)
+      rule drop: x != 0 and share < 6 -> x := x - 1
+      rule last: x != 0 and left.x == 0 -> x := 0
+      healthy: all(n in nodes: n.x == least and (n.x == 0 or n.share > 6))
+      """
+    write_file("share", source)
+    expect_report("share --ring 3 --scheduler simultaneous --seed 1 --start x=3,0,2", 0, [
+      "Recovered after 5 moves in 3 steps, and stayed healthy until no node could move.",
+      "No relapses.",
+    ])
+  })
+}
+
 test "a ring or a tree of more than 10,000,000 nodes is refused" with scenarios {
   with_tool(() => {
     for size in ["10000001", "1000000000", "4000000000", "5000000000", "9".repeat(50)] {
