@@ -1,34 +1,20 @@
 // These tests run the real main on a simulated machine.
 import server/scenarios { CommandResult, run_command, start_command, write_file }
-import ./samples { census_text, coloring_text, search_rows, token_ring_text }
+import ./command/tool { expect_report, with_tool }
+import ./samples { example_text, search_rows }
 
 const countdown = "var x: 0..9  rule down: x > 0 -> x := x - 1\n"
 
-fn with_tool(scene: fn()) {
-  scenarios.run(main, autostart: false, () => {
-    write_file("token", token_ring_text())
-    write_file("coloring", coloring_text())
-    scene()
-  })
-}
-
-// Expects this exit code, and these lines at the end of the output, after a blank one.
-fn expect_report(arguments: Str, exit_code: u8, lines: [Str]) {
-  result = run_command(arguments)
-  expect result.stderr == "" and result.exit_code == exit_code
-  expect result.stdout.split_text("\n\n").last() == lines.join("\n") + "\n"
-}
-
 test "a recovery is reported in moves" with scenarios {
   with_tool(() => {
-    arguments = "token --ring 4 --scheduler simultaneous --start x=0,1,2,3 --seed 1"
+    arguments = "token-ring.rules --ring 4 --scheduler simultaneous --start x=0,1,2,3 --seed 1"
     expect run_command(arguments).stdout.lines()[0]
       == "On a ring of 4 nodes, K=5, simultaneous scheduler, seed 1"
     expect_report(arguments, 0, [
       "Recovered after 5 moves in 2 steps, and stayed healthy for the 1,000 steps watched.",
       "No relapses.",
     ])
-    expect_report("coloring --tree 3 --branches 1 --start color=0,1,0", 0, [
+    expect_report("coloring.rules --tree 3 --branches 1 --start color=0,1,0", 0, [
       "Healthy from the start, and stayed healthy until no node could move.",
       "No relapses.",
     ])
@@ -60,9 +46,10 @@ test "relapses, deadlock and the step limit are reported, and exit with 1" with 
 test "the seed that's printed repeats the run" with scenarios {
   with_tool(() => {
     write_file("square", "0 1 3\n2 1 3\n")
-    first = run_command("coloring --graph square")
+    first = run_command("coloring.rules --graph square")
     seed = first.stdout.lines()[0].cut_last(' ').1 else panic("the heading ends with the seed")
-    expect first.exit_code == 0 and run_command("coloring --graph square --seed {seed}") == first
+    expect first.exit_code == 0
+      and run_command("coloring.rules --graph square --seed {seed}") == first
   })
 }
 
@@ -105,13 +92,19 @@ test "bad input is refused with 2" with scenarios {
     for (arguments, message) in [
       ("nothing --ring 3", "settle: \"nothing\": no such file or folder"),
       (
-        "token --graph gap",
+        "token-ring.rules --graph gap",
         "settle: gap: node 1 is missing: number the nodes from 0, with no gaps",
       ),
-      ("token --ring 3 --set L=1", "settle: --set: there's no constant 'L'"),
-      ("token --ring 3 --set K=many", "settle: --set K needs a whole number"),
-      ("token --ring 3 --start x=1", "settle: --start: x has 1 value, for a ring of 3 nodes"),
-      ("token --ring 3 --set K=0", "token:7:8: 0..-1 has no values\n  var x: 0..K-1\n         ^"),
+      ("token-ring.rules --ring 3 --set L=1", "settle: --set: there's no constant 'L'"),
+      ("token-ring.rules --ring 3 --set K=many", "settle: --set K needs a whole number"),
+      (
+        "token-ring.rules --ring 3 --start x=1",
+        "settle: --start: x has 1 value, for a ring of 3 nodes",
+      ),
+      (
+        "token-ring.rules --ring 3 --set K=0",
+        "token-ring.rules:7:8: 0..-1 has no values\n  var x: 0..K-1\n         ^",
+      ),
       (
         "up --ring 2 --start x=0,1 --seed 7",
         "up:2:23: x must be in 0..1, but this is 2\n  rule up: true -> x := x + 1\n"
@@ -122,13 +115,13 @@ test "bad input is refused with 2" with scenarios {
     }
 
     for (arguments, message) in [
-      ("token", "choose one of --ring, --tree and --graph"),
-      ("token --ring 3 --tree 3", "choose one of --ring, --tree and --graph"),
-      ("token --ring 1", "must be at least 2"),
-      ("token --ring -3", "must be at least 2"),
-      ("token --tree 0", "must be at least 1"),
-      ("token --tree many", "--tree has to be an integer"),
-      ("token --ring 3 --branches 2", "--branches needs --tree"),
+      ("token-ring.rules", "choose one of --ring, --tree and --graph"),
+      ("token-ring.rules --ring 3 --tree 3", "choose one of --ring, --tree and --graph"),
+      ("token-ring.rules --ring 1", "must be at least 2"),
+      ("token-ring.rules --ring -3", "must be at least 2"),
+      ("token-ring.rules --tree 0", "must be at least 1"),
+      ("token-ring.rules --tree many", "--tree has to be an integer"),
+      ("token-ring.rules --ring 3 --branches 2", "--branches needs --tree"),
     ] {
       result = run_command(arguments)
       expect result.exit_code == 2 and result.stderr.contains(message)
@@ -186,7 +179,7 @@ test "a ring or a tree of more than 10,000,000 nodes is refused" with scenarios 
   with_tool(() => {
     for size in ["10000001", "1000000000", "4000000000", "5000000000", "9".repeat(50)] {
       for option in ["--ring", "--tree"] {
-        expect run_command("coloring {option} {size} --steps 0") == CommandResult {
+        expect run_command("coloring.rules {option} {size} --steps 0") == CommandResult {
           exit_code: 2,
           stderr: "settle: {option}: must be at most 10,000,000 (see --help)\n",
         }
@@ -199,13 +192,13 @@ test "no other number has that limit" with scenarios {
   with_tool(() => {
     many = 4_000_000_000
     limits = "--branches {many} --search {many} --steps {many} --watch {many}"
-    expect run_command("coloring --tree 3 --scheduler unhelpful {limits}").exit_code == 0
+    expect run_command("coloring.rules --tree 3 --scheduler unhelpful {limits}").exit_code == 0
   })
 }
 
 test "a reader that goes away ends the tool with 141" with scenarios {
   with_tool(() => {
-    process = start_command("token --ring 3")
+    process = start_command("token-ring.rules --ring 3")
     process.close_output()
     expect process.wait_for_exit(1m) == 141
   })
@@ -213,7 +206,7 @@ test "a reader that goes away ends the tool with 141" with scenarios {
 
 test "an unhealthy cycle is reported" with scenarios {
   with_tool(() => {
-    expect_report("coloring --ring 4 --scheduler simultaneous --start color=2,2,2,2", 1, [
+    expect_report("coloring.rules --ring 4 --scheduler simultaneous --start color=2,2,2,2", 1, [
       "Never recovers: after 12 moves in 3 steps, it's back in an earlier state, and can repeat forever.",
       "No relapses.",
       "Unhealthy cycle of 8 moves in 2 steps: step 3 has the same state as step 1.",
@@ -238,8 +231,8 @@ test "an unhealthy cycle is reported" with scenarios {
 
 test "a reported cycle returns to its state when the report is replayed" with scenarios {
   with_tool(() => {
-    found = run_command("coloring --ring 5 --scheduler simultaneous --start color=1,1,1,1,1")
-    replayed = run_command("coloring --ring 5 --replay -", input: found.stdout)
+    found = run_command("coloring.rules --ring 5 --scheduler simultaneous --start color=1,1,1,1,1")
+    replayed = run_command("coloring.rules --ring 5 --replay -", input: found.stdout)
     expect replayed.exit_code == 1
     expect replayed.stdout.contains("The replay ends in exactly the state that it began in.")
     expect replayed.stdout.lines().last_items(2) == found.stdout.lines().last_items(2)
@@ -249,13 +242,13 @@ test "a reported cycle returns to its state when the report is replayed" with sc
 test "turns can be written by hand, and have to be legal" with scenarios {
   with_tool(() => {
     write_file("good", "state: x=0,1,2\nturns: 1 2")
-    expect_report("token --ring 3 --replay good", 0, [
+    expect_report("token-ring.rules --ring 3 --replay good", 0, [
       "The replay doesn't end in the state that it began in.",
       "Recovered after 1 move, and stayed healthy for the 1 step watched.",
       "No relapses.",
     ])
 
-    expect run_command("token --ring 3 --replay -", input: "state: x=0,1,2\nturns: 1 1")
+    expect run_command("token-ring.rules --ring 3 --replay -", input: "state: x=0,1,2\nturns: 1 1")
       == CommandResult { exit_code: 2, stderr: "settle: --replay: node 1 can't move at step 1\n" }
   })
 }
@@ -277,19 +270,20 @@ const made_on_five = "The report was made on a ring of 5 nodes, K=3, so this rep
 test "a replay says when its report was made with other constants" with scenarios {
   with_tool(() => {
     write_file("report", each("", "\u{feff}") + each(LineEnd.all).applied_to(cycle_report))
-    expect run_command("token --ring 5 --replay report --timeline off") == CommandResult {
-      exit_code: 1,
-      stdout: """
-        On a ring of 5 nodes, K=6, replayed
-        {made_on_five}
+    expect run_command("token-ring.rules --ring 5 --replay report --timeline off")
+      == CommandResult {
+        exit_code: 1,
+        stdout: """
+          On a ring of 5 nodes, K=6, replayed
+          {made_on_five}
 
-        The replay doesn't end in the state that it began in.
-        Not recovered after 15 moves, when the turns ran out.
-        No relapses.
-        Last state: x=3,2,1,1,0
+          The replay doesn't end in the state that it began in.
+          Not recovered after 15 moves, when the turns ran out.
+          No relapses.
+          Last state: x=3,2,1,1,0
 
-        """,
-    }
+          """,
+      }
   })
 }
 
@@ -309,11 +303,13 @@ test "a replay's own heading is compared too" with scenarios {
 
       """
     for input in [cycle_report, replayed] {
-      expect run_command("token --ring 5 --set K=3 --replay - --timeline off", input: input)
-        == CommandResult { exit_code: 1, stdout: replayed }
+      expect run_command(
+        "token-ring.rules --ring 5 --set K=3 --replay - --timeline off",
+        input: input,
+      ) == CommandResult { exit_code: 1, stdout: replayed }
     }
 
-    expect run_command("token --ring 5 --replay -", input: replayed).stdout.lines()[1..3]
+    expect run_command("token-ring.rules --ring 5 --replay -", input: replayed).stdout.lines()[1..3]
       == [made_on_five, ""]
   })
 }
@@ -321,7 +317,7 @@ test "a replay's own heading is compared too" with scenarios {
 test "a first line that's no heading adds nothing to a replay" with scenarios {
   with_tool(() => {
     write_file("mine", "On Monday, this went wrong\nstate: x=0,2,1,1,0\nturns: 2 1 0\n")
-    expect run_command("token --ring 5 --replay mine --timeline off") == CommandResult {
+    expect run_command("token-ring.rules --ring 5 --replay mine --timeline off") == CommandResult {
       exit_code: 1,
       stdout: """
         On a ring of 5 nodes, K=6, replayed
@@ -344,8 +340,8 @@ test "a replay's error ends by saying that the report was made on something else
     write_file("up", "var x: 0..2  rule up: true -> x := x + 1  healthy: true")
     write_file("ratio", "var x: 0..2  healthy: 1 / root.x == 1")
     for (arguments, cause) in [
-      ("token --ring 6", "x has 5 values, for a ring of 6 nodes"),
-      ("token --ring 5 --set K=2", "node 1's x must be in 0..1"),
+      ("token-ring.rules --ring 6", "x has 5 values, for a ring of 6 nodes"),
+      ("token-ring.rules --ring 5 --set K=2", "node 1's x must be in 0..1"),
       ("idle --tree 5", "node 2 can't move at step 0"),
       ("up --ring 5", "at node 1, in the state x=0,2,1,1,0"),
       ("ratio --ring 5", "^\nin the state x=0,2,1,1,0"),
@@ -358,8 +354,9 @@ test "a replay's error ends by saying that the report was made on something else
 
     write_file("wrong", cycle_report.replace("turns: 2", "turns: 5"))
     refusal = "settle: --replay: a turn is 'all' or one of the network's nodes, not '5'\n"
-    expect run_command("token --ring 5 --replay wrong").stderr == "{refusal}{made_on_five}\n"
-    expect run_command("token --ring 5 --set K=3 --replay wrong").stderr == refusal
+    expect run_command("token-ring.rules --ring 5 --replay wrong").stderr
+      == "{refusal}{made_on_five}\n"
+    expect run_command("token-ring.rules --ring 5 --set K=3 --replay wrong").stderr == refusal
   })
 }
 
@@ -391,18 +388,18 @@ test "an unfair cycle names the nodes that it starves" with scenarios {
 
 test "trials name a seed that shows the trouble" with scenarios {
   with_tool(() => {
-    arguments = "coloring --ring 6 --scheduler simultaneous"
+    arguments = "coloring.rules --ring 6 --scheduler simultaneous"
     summary = run_command("{arguments} --trials 20 --seed 1")
     expect summary.exit_code == 1 and summary.stdout.lines()[0].ends_with("20 runs from seed 1")
     seed = summary.stdout.lines()[4].cut_text("first with --seed ").1 else panic("some run cycles")
     expect run_command("{arguments} --seed {seed}").stdout.contains("Never recovers")
-    expect run_command("coloring --ring 6 --trials 20").exit_code == 0
+    expect run_command("coloring.rules --ring 6 --trials 20").exit_code == 0
   })
 }
 
 test "unhelpful trials say how many of their searches were complete" with scenarios {
   with_tool(() => {
-    arguments = "token --ring 5 --scheduler unhelpful --trials 6 --seed 1"
+    arguments = "token-ring.rules --ring 5 --scheduler unhelpful --trials 6 --seed 1"
     expect run_command("{arguments} --search 100") == CommandResult {
       exit_code: 0,
       stdout: """
@@ -448,7 +445,12 @@ test "trials from scrambled starts count what each run's own report says of its 
 ) with scenarios {
   with_tool(() => {
     // A coloring may start with no move to make, and this token ring may never recover.
-    rules = if is_coloring { "coloring --ring 3" } else { "token --ring 4 --set K=2" }
+    rules = if is_coloring {
+      "coloring.rules --ring 3"
+    } else {
+      "token-ring.rules --ring 4 --set K=2"
+    }
+
     arguments = "{rules} --scheduler unhelpful --search {search + 1} --steps {steps} --watch 3"
     reports = List.filled_by(4, trial => run_command("{arguments} --seed {seed + trial}").stdout)
     summary = run_command("{arguments} --trials 4 --seed {seed}").stdout
@@ -456,12 +458,8 @@ test "trials from scrambled starts count what each run's own report says of its 
   })
 }
 
-const examples = embed "../examples/"
-
 test "the examples behave as their comments say" with scenarios {
   with_tool(() => {
-    for (name, bytes) in examples { write_file(name, bytes) }
-
     for scheduler in ["single", "simultaneous", "unhelpful"] {
       trials = "--scheduler {scheduler} --trials 3 --search 50 --watch 20 --seed 1"
       expect run_command("token-ring.rules --ring 6 {trials}").exit_code == 0
@@ -486,16 +484,14 @@ fn moves_to_recover(report: Str) -> Int {
 test "on a large census, the unhelpful scheduler is no kinder than chance" with scenarios {
   set_time_limit(120s)
   with_tool(() => {
-    write_file("lenient", census_text().replace("all(n in nodes: n.total == N)", "root.total == N"))
-    write_file(
-      "strict",
-      census_text().replace("n.total == N", "n.total == N and n.below == n.counted"),
-    )
-    write_file("census", census_text())
+    census = example_text("census.rules")
+    write_file("lenient", census.replace("all(n in nodes: n.total == N)", "root.total == N"))
+    write_file("strict", census.replace("n.total == N", "n.total == N and n.below == n.counted"))
 
-    expect moves_to_recover(run_command("census --tree 255 --seed 1").stdout) == 1143
-    expect moves_to_recover(run_command("census --tree 255 --seed 1 --scheduler unhelpful").stdout)
-      >= 1143
+    expect moves_to_recover(run_command("census.rules --tree 255 --seed 1").stdout) == 1143
+    expect moves_to_recover(
+      run_command("census.rules --tree 255 --seed 1 --scheduler unhelpful").stdout
+    ) >= 1143
 
     for scheduler in ["single", "unhelpful"] {
       result = run_command("lenient --tree 255 --seed 6 --scheduler {scheduler}")
@@ -514,7 +510,7 @@ test "on a large census, the unhelpful scheduler is no kinder than chance" with 
 
 test "a byte-order mark is ignored" with scenarios {
   with_tool(() => {
-    write_file("marked", "\u{feff}{coloring_text()}")
+    write_file("marked", "\u{feff}" + example_text("coloring.rules"))
     write_file("pair", "\u{feff}0 1\r\n")
     expect run_command("marked --graph pair").exit_code == 0
   })
@@ -522,7 +518,7 @@ test "a byte-order mark is ignored" with scenarios {
 
 test "a seed still gives the run that the README shows" with scenarios {
   with_tool(() => {
-    expect run_command("token --ring 6 --seed 3").stdout.lines()[4..8] == [
+    expect run_command("token-ring.rules --ring 6 --seed 3").stdout.lines()[4..8] == [
       "   0   4   4  (1) [3] (2)  2   unhealthy  copy",
       "   1   4   4  (1)  1  [2]  2   unhealthy  copy",
       "   2   4   4  (1)  1   1  [2]  unhealthy  copy",
@@ -534,7 +530,7 @@ test "a seed still gives the run that the README shows" with scenarios {
 test "a graph's lines may end with just a carriage return" with scenarios {
   with_tool(() => {
     write_file("line", "0 1\r1 2\r2 3\r")
-    expect_report("coloring --graph line --start color=0,1,0,1", 0, [
+    expect_report("coloring.rules --graph line --start color=0,1,0,1", 0, [
       "Healthy from the start, and stayed healthy until no node could move.",
       "No relapses.",
     ])
@@ -558,7 +554,7 @@ test "no file's meaning depends on how its lines end" (
 }
 
 fn write_lines(rules: LineEnd, graph: LineEnd, turns: LineEnd) {
-  write_file("rules", rules.applied_to(coloring_text()))
+  write_file("rules", rules.applied_to(example_text("coloring.rules")))
   write_file("graph", graph.applied_to("0 1\n1 2  # A line of four.\n\n2 3\n"))
   write_file("turns", turns.applied_to("state: color=0,0,0,0\nturns: 1 3\n"))
 }

@@ -4,6 +4,7 @@ import ./moves { Fault, next_move }
 import ./network { ring }
 import ./program { Program }
 import ./run { Scheduler, Settings }
+import ./samples { examples }
 import ./state { scramble }
 import ./tokens { Mistake }
 
@@ -54,8 +55,6 @@ test "a rule that's accepted never asks for a far node's value" {
 
   expect 100 < accepted < 900
 }
-
-const examples = embed "../examples/"
 
 test "damaged rules are refused or run, and never crash" (
   file: u8,

@@ -2,8 +2,8 @@
 // The model takes only the scheduler's choices from the timeline.
 import random
 import server/scenarios { CommandResult, run_command, write_file }
+import ./command/tool { with_tool }
 import ./hide_model { check_hiding }
-import ./main
 import ./run { Scheduler }
 import ./samples { search_rows }
 import ./table_model { Algorithm, Cell, Cells, make_up, show_pointer, show_state }
@@ -269,12 +269,12 @@ fn Case.check(self, seed: u32) -> (Walk, Text) {
 
 test "the timeline, the report and the exit code are the model's" (seed: u32, scheduler: Scheduler)
     with scenarios {
-  scenarios.run(main.main, autostart: false, () => _ = make_case(seed, scheduler).check(seed))
+  with_tool(() => _ = make_case(seed, scheduler).check(seed))
 }
 
 test "the made-up cases cover each kind of report" with scenarios {
   set_time_limit(120s)
-  scenarios.run(main.main, autostart: false, () => {
+  with_tool(() => {
     var reports = List<Text>()
     for seed in 0..120 {
       for scheduler in Scheduler.all {
@@ -333,7 +333,7 @@ fn trouble_row(label: Str, has_it: [Bool]) -> Text {
 
 test "trials sum up the runs that the model has checked" (seed: u32, scheduler: Scheduler)
     with scenarios {
-  scenarios.run(main.main, autostart: false, () => {
+  with_tool(() => {
     case = make_case(seed, scheduler)
     runs = List.filled_by(4, trial => case.check(u32(trial)))
     walks = runs.map(((walk, _)) => walk)

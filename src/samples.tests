@@ -3,21 +3,18 @@ import ./network { Network }
 import ./program { Program }
 import ./state { State }
 
-const token_ring_bytes: [u8] = embed "../examples/token-ring.rules"
-const coloring_bytes: [u8] = embed "../examples/coloring.rules"
-const census_bytes: [u8] = embed "../examples/census.rules"
+pub const examples = embed "../examples/"
 
-pub fn token_ring_text() -> Text { token_ring_bytes.utf8_lossy() }
-
-pub fn coloring_text() -> Text { coloring_bytes.utf8_lossy() }
-
-pub fn census_text() -> Text { census_bytes.utf8_lossy() }
-
-pub fn token_ring(size: Size, states: Int) -> Program {
-  program.parse(token_ring_text(), network.ring(size), Map.of_pairs([("K", states)]))
+pub fn example_text(name: Str) -> Text {
+  (_, bytes) = examples.first_where(file => file.0 == name) else panic("there's no such example")
+  bytes.utf8_lossy()
 }
 
-pub fn coloring(shape: Network) -> Program { program.parse(coloring_text(), shape) }
+pub fn token_ring(size: Size, states: Int) -> Program {
+  program.parse(example_text("token-ring.rules"), network.ring(size), Map.of_pairs([("K", states)]))
+}
+
+pub fn coloring(shape: Network) -> Program { program.parse(example_text("coloring.rules"), shape) }
 
 // A state of rules that have one variable.
 pub fn state_of(values: [Int]) -> State { State { columns: [copy values] } }

@@ -2,8 +2,8 @@
 // which looks at each start by itself.
 import random
 import server/scenarios { run_command }
+import ./command/tool { with_tool }
 import ./hide_model { check_hiding }
-import ./main
 import ./run { Scheduler }
 import ./table_model { Algorithm, Cell, Cells, make_up, show_state }
 
@@ -178,12 +178,12 @@ fn check(seed: u32, scheduler: Scheduler) -> Example {
 
 test "the verdict, the counts and the example are the model's" (seed: u32, scheduler: Scheduler)
     with scenarios {
-  scenarios.run(main.main, autostart: false, () => _ = check(seed, scheduler))
+  with_tool(() => _ = check(seed, scheduler))
 }
 
 test "the made-up cases cover each kind of example" with scenarios {
   set_time_limit(120s)
-  scenarios.run(main.main, autostart: false, () => {
+  with_tool(() => {
     scheduler = each(Scheduler.single, Scheduler.simultaneous)
     examples = List.filled_by(300, seed => check(u32(seed), scheduler))
     for (words, steps) in [

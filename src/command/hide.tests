@@ -1,8 +1,6 @@
-// These tests run the real command with --hide, on a simulated machine.
+// What --hide leaves out, and what it keeps.
 import server/scenarios { CommandResult, run_command, write_file }
-import ./main
-
-const examples = embed "../examples/"
+import ./tool { with_tool }
 
 const three = """
   var awake: bool
@@ -14,14 +12,6 @@ const three = """
   """
 
 const together = "--scheduler simultaneous --seed 1"
-
-fn with_tool(scene: fn()) {
-  scenarios.run(main.main, autostart: false, () => {
-    for (name, bytes) in examples { write_file(name, bytes) }
-    write_file("three", three)
-    scene()
-  })
-}
 
 test "a hidden variable is left out of the timeline" with scenarios {
   with_tool(() => {
@@ -106,6 +96,7 @@ test "a node that changes only a hidden variable is still shown moving" with sce
 
 test "several variables can be hidden, in the last state too" with scenarios {
   with_tool(() => {
+    write_file("three", three)
     start = "--start 'awake=false,true,false level=0,1,3 role=leader,follower,leader'"
     hide = "--hide role --hide awake --hide role"
     expect run_command("three --tree 3 {together} {start} {hide}") == CommandResult {
@@ -131,6 +122,7 @@ test "several variables can be hidden, in the last state too" with scenarios {
 
 test "a replay shows the other variables in their declared order" with scenarios {
   with_tool(() => {
+    write_file("three", three)
     start = "awake=false,true,false level=0,1,3 role=leader,follower,leader"
     write_file("turns", "state: {start}\nturns: 0 0 1\n")
     expect run_command("three --tree 3 --replay turns --hide level") == CommandResult {
@@ -211,6 +203,7 @@ test "a replay that changes only a hidden variable doesn't end where it began" w
 
 test "a name that isn't a variable is refused, and so is hiding them all" with scenarios {
   with_tool(() => {
+    write_file("three", three)
     kind = each("", "--timeline off", "--trials 2", "--every-start", "--replay report")
     write_file("report", "On a ring of 9 nodes, replayed\n")
     for (arguments, message) in [

@@ -1,15 +1,6 @@
-// These tests run the real command with --every-start, on a simulated machine.
+// The verdicts of --every-start.
 import server/scenarios { CommandResult, run_command, write_file }
-import ./main
-
-const examples = embed "../examples/"
-
-fn with_tool(scene: fn()) {
-  scenarios.run(main.main, autostart: false, () => {
-    for (name, bytes) in examples { write_file(name, bytes) }
-    scene()
-  })
-}
+import ./tool { with_tool }
 
 test "the counts say how long recovery can take" with scenarios {
   with_tool(() => {
