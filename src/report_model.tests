@@ -2,14 +2,16 @@
 // The model takes only the scheduler's choices from the timeline.
 import random
 import server/scenarios { CommandResult, run_command, write_file }
+import ./any_network_model {
+  Cell, Cells, NetworkAlgorithm, make_up_for_network, show_pointer, show_state,
+}
 import ./command/tool { with_tool }
 import ./hide_model { check_hiding }
 import ./run { Scheduler }
 import ./samples { search_rows }
-import ./table_model { Algorithm, Cell, Cells, make_up, show_pointer, show_state }
 
 data Case {
-  algorithm: Algorithm,
+  algorithm: NetworkAlgorithm,
   start: Cells,
   scheduler: Scheduler,
   steps: Int,
@@ -19,7 +21,7 @@ data Case {
 
 fn make_case(seed: u32, scheduler: Scheduler) -> Case {
   var rng = random.new(seed)
-  algorithm = make_up(edit rng)
+  algorithm = make_up_for_network(edit rng)
   shape = algorithm.shape
   start = shape.nodes().map(node => Cell { x: rng.below(3), p: shape.any_pointer(node, edit rng) })
   states = algorithm.worst(start).1
@@ -37,7 +39,7 @@ fn Case.options(self) -> Text {
 data Walk { states: List<Cells>, health: List<Bool>, movers: List<List<Int>> }
 
 // Follows a printed timeline, and expects each of its rows to be the model's.
-fn Algorithm.walk(self, start: Cells, output: Str) -> Walk {
+fn NetworkAlgorithm.walk(self, start: Cells, output: Str) -> Walk {
   var walk = Walk { states: [], health: [], movers: [] }, cells = copy start
   rows = output.split_text("\n\n").list()[1].lines()[2..].map(row => Text(row.cut('<').0))
   for step, row in rows {

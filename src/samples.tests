@@ -19,6 +19,9 @@ pub fn coloring(shape: Network) -> Program { program.parse(example_text("colorin
 // A state of rules that have one variable.
 pub fn state_of(values: [Int]) -> State { State { columns: [copy values] } }
 
+// What the worst order of single moves can do from a start.
+pub type Worst = never_recovers | relapses | recovers(moves: Int)
+
 // The lines that follow the table in a summary of the runs that have these reports.
 pub fn search_rows(reports: [Text]) -> List<Text> {
   var rows = List<Text>()

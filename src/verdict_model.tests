@@ -2,16 +2,16 @@
 // which looks at each start by itself.
 import random
 import server/scenarios { run_command }
+import ./any_network_model { Cell, Cells, NetworkAlgorithm, make_up_for_network, show_state }
 import ./command/tool { with_tool }
 import ./hide_model { check_hiding }
 import ./run { Scheduler }
-import ./table_model { Algorithm, Cell, Cells, make_up, show_state }
 
 data Step { movers: List<Int>, to: Int }
 
 data Model { states: List<Cells>, health: List<Bool>, steps: List<List<Step>>, is_together: Bool }
 
-fn Model.new(algorithm: Algorithm, scheduler: Scheduler) -> Model {
+fn Model.new(algorithm: NetworkAlgorithm, scheduler: Scheduler) -> Model {
   var states: List<Cells> = [[]]
   for node in algorithm.shape.nodes() {
     pointers = algorithm.shape.neighbors(node) + [-1]
@@ -145,7 +145,7 @@ fn work(way: Way) -> Text {
 // Returns the example.
 fn check(seed: u32, scheduler: Scheduler) -> Example {
   var rng = random.new(seed)
-  algorithm = make_up(edit rng, max_size: 3)
+  algorithm = make_up_for_network(edit rng, max_size: 3)
   model = Model(algorithm, scheduler)
   expected = model.expected()
   example = expected.example

@@ -1,7 +1,10 @@
 // A plain model of made-up algorithms on any small network. Each node has a digit x and a pointer
 // p, and looks up its move in a table, by its own digit, the one it points to and those around it.
+// These have enough to try all that the command prints, in report_model.tests and
+// verdict_model.tests. three_ring_model.tests has the smaller ones that check `run` itself.
 import random
 import server/scenarios { write_file }
+import ./samples { Worst }
 import ./shapes { Shape, make_shape }
 
 pub data Cell { x: Int, p: Int }
@@ -12,14 +15,14 @@ type Aim = keep | drop | first_as_high
 
 data Action { x: Int, aim: Aim }
 
-pub type Algorithm {
+pub type NetworkAlgorithm {
   pub readonly shape: Shape,
   actions: List<Action?>,
   healthy_sums: List<Int>,
   forgives_rest: Bool,
 }
 
-pub fn make_up(edit rng: random.Rng, max_size: Int = 4) -> Algorithm {
+pub fn make_up_for_network(edit rng: random.Rng, max_size: Int = 4) -> NetworkAlgorithm {
   shape = make_shape(max_size, edit rng)
   busy = rng.between(2, 10)
   only_falls = rng.chance(0.6)  // That rules out cycles, which would hide most other results.
@@ -33,10 +36,10 @@ pub fn make_up(edit rng: random.Rng, max_size: Int = 4) -> Algorithm {
   }
 
   healthy_sums = List.filled_by(rng.below(6), _ => Int(rng.below(7)))
-  Algorithm { shape, actions, healthy_sums, forgives_rest: rng.chance(0.8) }
+  NetworkAlgorithm { shape, actions, healthy_sums, forgives_rest: rng.chance(0.8) }
 }
 
-pub fn Algorithm.source(self) -> Text {
+pub fn NetworkAlgorithm.source(self) -> Text {
   around = if @shape.kind is :ring {
     "left.x + 2 * right.x"
   } else if @shape.parents is not none {
@@ -68,7 +71,7 @@ pub fn Algorithm.source(self) -> Text {
 }
 
 // Writes its files, and returns the arguments that name its rules and network.
-pub fn Algorithm.install(self) -> Text {
+pub fn NetworkAlgorithm.install(self) -> Text {
   write_file("rules", @source())
   write_file("graph", @shape.graph_file())
   match @shape.kind {
@@ -86,7 +89,7 @@ pub fn show_state(cells: Cells) -> Text {
   "x={cells.map(cell => "{cell.x}").join(",")} p={cells.map(show_pointer).join(",")}"
 }
 
-pub fn Algorithm.view(self, cells: Cells, node: Int) -> Int {
+pub fn NetworkAlgorithm.view(self, cells: Cells, node: Int) -> Int {
   around = if @shape.kind is :ring {
     cells[(node - 1).floor_mod(cells.size)].x + 2 * cells[(node + 1) % cells.size].x
   } else if @shape.parents is some(parents) {
@@ -99,16 +102,16 @@ pub fn Algorithm.view(self, cells: Cells, node: Int) -> Int {
   12 * cells[node].x + 3 * (cells.get(cells[node].p)?.x else 3) + around % 3
 }
 
-pub fn Algorithm.movers(self, cells: Cells) -> List<Int> {
+pub fn NetworkAlgorithm.movers(self, cells: Cells) -> List<Int> {
   @shape.nodes().filter(node => @actions[@view(cells, node)] is not none)
 }
 
-pub fn Algorithm.is_healthy(self, cells: Cells) -> Bool {
+pub fn NetworkAlgorithm.is_healthy(self, cells: Cells) -> Bool {
   total = @shape.nodes().sum(node => (node + 1) * cells[node].x + cells[node].p)
   @healthy_sums.has(total.floor_mod(7)) or (@forgives_rest and @movers(cells).is_empty())
 }
 
-pub fn Algorithm.after(self, cells: Cells, movers: [Int]) -> Cells {
+pub fn NetworkAlgorithm.after(self, cells: Cells, movers: [Int]) -> Cells {
   var next = copy cells
   for node in movers {
     action = @actions[@view(cells, node)] else panic("node {node} can't move")
@@ -124,11 +127,8 @@ pub fn Algorithm.after(self, cells: Cells, movers: [Int]) -> Cells {
   next
 }
 
-// What the worst order of single moves can do from a start.
-pub type Worst = never_recovers | relapses | recovers(moves: Int)
-
-// Returns that, and how many states single moves can reach.
-pub fn Algorithm.worst(self, start: Cells) -> (Worst, Int) {
+// Returns the worst that single moves can do, and how many states they can reach.
+pub fn NetworkAlgorithm.worst(self, start: Cells) -> (Worst, Int) {
   var states: List<Cells> = [start], links = List<List<Int>>()
   var numbers = Map.of_pairs([(start, 0)])
   while links.size < states.size {

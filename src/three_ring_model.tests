@@ -1,24 +1,27 @@
 // Compares whole runs with a slow, plain model, on made-up algorithms. Each is for a ring of three
 // nodes that hold a digit from 0 to 2, and is a table from what a node sees to its next digit.
+// With only 27 states, thousands of runs are cheap, so this model checks `run` itself and its
+// comparison with chance. any_network_model.tests has the richer algorithms that check the command.
 import random
 import ./history { recovery, relapses }
 import ./moves { Fault, Turn }
 import ./network { ring }
 import ./program { Program }
 import ./run { Run, Scheduler, Settings }
+import ./samples { Worst }
 import ./search { explore }
 import ./state { State }
 
 // Three digits are written as one number below 27, the first digit highest.
-type Algorithm { next: List<Int?>, healthy: List<Bool> }
+type RingAlgorithm { next: List<Int?>, healthy: List<Bool> }
 
 fn digits(code: Int) -> List<Int> { [code / 9, code / 3 % 3, code % 3] }
 
 fn code_of(xs: [Int]) -> Int { xs[0] * 9 + xs[1] * 3 + xs[2] }
 
 // Sparse and dense tables both come up, so some algorithms recover and others fail in each way.
-fn make_up(seed: u32) -> Algorithm {
-  var rng = random.new(seed), algorithm = Algorithm { next: [], healthy: [] }
+fn make_up_for_ring(seed: u32) -> RingAlgorithm {
+  var rng = random.new(seed), algorithm = RingAlgorithm { next: [], healthy: [] }
   busy = rng.between(1, 9)
   lenient = rng.between(1, 9)
   only_falls = rng.chance(0.6)  // That rules out cycles, which would hide most other results.
@@ -37,7 +40,7 @@ fn make_up(seed: u32) -> Algorithm {
   algorithm
 }
 
-fn Algorithm.program(self, first_rule: Str = "") -> Program {
+fn RingAlgorithm.program(self, first_rule: Str = "") -> Program {
   var source = "var x: 0..2  def sees = left.x * 9 + x * 3 + right.x  {first_rule}\n"
   for code, next in @next {
     if next is some(digit) { source.add("rule r{code}: sees == {code} -> x := {digit}\n") }
@@ -51,16 +54,16 @@ fn Algorithm.program(self, first_rule: Str = "") -> Program {
   program.parse(source, ring(3))
 }
 
-fn Algorithm.next_digit(self, code: Int, node: Int) -> Int? {
+fn RingAlgorithm.next_digit(self, code: Int, node: Int) -> Int? {
   x = digits(code)
   @next[code_of([x[(node + 2) % 3], x[node], x[(node + 1) % 3]])]
 }
 
-fn Algorithm.movers(self, code: Int) -> List<Int> {
+fn RingAlgorithm.movers(self, code: Int) -> List<Int> {
   [0, 1, 2].filter(node => @next_digit(code, node) is not none)
 }
 
-fn Algorithm.after(self, code: Int, nodes: [Int]) -> Int {
+fn RingAlgorithm.after(self, code: Int, nodes: [Int]) -> Int {
   var x = digits(code)
   for node in nodes {
     x[node] = @next_digit(code, node) else panic("node {node} can't move")
@@ -70,7 +73,7 @@ fn Algorithm.after(self, code: Int, nodes: [Int]) -> Int {
 }
 
 // The states along the turns, and how many moves led to each.
-fn Algorithm.walk(self, start: State, turns: [Turn]) -> (List<Int>, List<Int>) {
+fn RingAlgorithm.walk(self, start: State, turns: [Turn]) -> (List<Int>, List<Int>) {
   var code = code_of(start.columns[0]), total = 0
   var codes: List<Int> = [code], moves: List<Int> = [0]
   for turn in turns {
@@ -85,7 +88,7 @@ fn Algorithm.walk(self, start: State, turns: [Turn]) -> (List<Int>, List<Int>) {
   (codes, moves)
 }
 
-fn Algorithm.run(self, start: Int, scheduler: Scheduler, seed: u32) -> Run {
+fn RingAlgorithm.run(self, start: Int, scheduler: Scheduler, seed: u32) -> Run {
   settings = Settings {
     scheduler,
     start: State { columns: [digits(start)] },
@@ -97,7 +100,7 @@ fn Algorithm.run(self, start: Int, scheduler: Scheduler, seed: u32) -> Run {
 }
 
 test "a run is the one that the model makes" (seed: u32, scheduler: Scheduler) {
-  algorithm = make_up(seed)
+  algorithm = make_up_for_ring(seed)
   result = algorithm.run(seed % 27, scheduler, seed)
   history = result.history
   (codes, moves) = algorithm.walk(history.start, history.turns)
@@ -117,11 +120,8 @@ test "a run is the one that the model makes" (seed: u32, scheduler: Scheduler) {
   }
 }
 
-// What the worst order of single moves can do from a start.
-type Worst = never_recovers | relapses | recovers(moves: Int)
-
 // Follows every order at once. Any state or move that can be reached is reached within 27 moves.
-fn Algorithm.worst(self, start: Int) -> Worst {
+fn RingAlgorithm.worst(self, start: Int) -> Worst {
   var states = Set.of([start]), slowest = 0, can_relapse = false
   for step in 0..=27 {
     var next = Set<Int>()
@@ -145,7 +145,7 @@ fn Algorithm.worst(self, start: Int) -> Worst {
   if can_relapse { :relapses } else { :recovers(slowest) }
 }
 
-fn Algorithm.can_return(self, start: Int) -> Bool {
+fn RingAlgorithm.can_return(self, start: Int) -> Bool {
   var reached = Set<Int>(), waiting: List<Int> = [start]
   while waiting.pop() is some(code) {
     for to in @movers(code).map(node => @after(code, [node])) {
@@ -158,7 +158,7 @@ fn Algorithm.can_return(self, start: Int) -> Bool {
 }
 
 fn check_adversary(seed: u32) -> Worst {
-  algorithm = make_up(seed)
+  algorithm = make_up_for_ring(seed)
   result = algorithm.run(seed % 27, :unhelpful, seed)
   history = result.history
   worst = algorithm.worst(seed % 27)
@@ -199,7 +199,7 @@ fn harm(result: Run) -> (Bool, Int) {
 fn check_against_chance(seed: u32) -> (Bool, Int)? {
   var rng = random.stream(seed, 1)
   mistake = if rng.chance(0.3) { "rule wrong: sees == {rng.below(27)} -> x := 3" } else { "" }
-  rules = make_up(seed).program(mistake)
+  rules = make_up_for_ring(seed).program(mistake)
   settings = Settings {
     scheduler: :unhelpful,
     start: if rng.chance(0.5) { State { columns: [digits(rng.below(27))] } } else { none },
