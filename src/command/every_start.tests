@@ -249,6 +249,44 @@ test "a bound may be 1 or 0 or have commas, and is left out if no start must rec
   })
 }
 
+test "the second of two rules that both hold is never tried" with scenarios {
+  with_tool(() => {
+    source = """
+      var x: 0..1
+      rule a: true -> x := 0
+      rule b: true -> x := 1
+      healthy: root.x == 0
+      """
+    write_file("both.rules", source)
+    arguments = "both.rules --tree 1 --every-start"
+    expect run_command(arguments) == CommandResult {
+      exit_code: 0,
+      stdout: """
+        On a tree of 1 node, single scheduler, every start
+
+        Self-stabilizing on this network.
+
+        2  checked
+        2  must recover                     in at most 1 move
+        0  can relapse
+        0  can go round an unhealthy cycle
+        0  can get stuck
+
+        Each node shows its x. A node in [ ] moves, and one in ( ) could but waits.
+        node   0
+           0  [1]  unhealthy  a
+           1  (0)  healthy
+
+        This is the slowest recovery.
+        To replay it, give this report to --replay.
+        state: x=1
+        turns: 0
+
+        """,
+    }
+  })
+}
+
 test "the options of a single run are ignored" with scenarios {
   with_tool(() => {
     arguments = "census.rules --tree 2 --scheduler unhelpful --every-start"

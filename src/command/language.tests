@@ -47,3 +47,24 @@ test "a mistake in a definition stops nothing if its value isn't needed" with sc
     ])
   })
 }
+
+test "a rule can't read past its neighbors through a definition" with scenarios {
+  with_tool(() => {
+    source = """
+      var x: 0..3
+      def same = x == left.x
+      rule copy: left.same -> x := left.x
+      healthy: all(n in nodes: n.same)
+      """
+    write_file("far.rules", source)
+    expect run_command("far.rules --ring 5 --seed 1") == CommandResult {
+      exit_code: 2,
+      stderr: """
+        far.rules:3:17: a rule may read only its node and that node's neighbors, but 'same' reaches further here
+          rule copy: left.same -> x := left.x
+                          ^
+
+        """,
+    }
+  })
+}

@@ -1,5 +1,5 @@
 // What the report of one run says, and its exit code.
-import server/scenarios { run_command, start_command, write_file }
+import server/scenarios { CommandResult, run_command, start_command, write_file }
 import ./tool { countdown, expect_report, with_tool }
 
 test "a recovery is reported in moves" with scenarios {
@@ -62,6 +62,33 @@ test "an unhealthy cycle is reported" with scenarios {
       "state: x=false",
       "turns: 0 0",
     ])
+  })
+}
+
+test "a timeline marks both ends of a cycle" with scenarios {
+  with_tool(() => {
+    arguments = "coloring.rules --ring 4 --scheduler simultaneous --seed 1 --start color=2,2,2,2"
+    expect run_command(arguments) == CommandResult {
+      exit_code: 1,
+      stdout: """
+        On a ring of 4 nodes, most=2, simultaneous scheduler, seed 1
+
+        Each node shows its color. A node in [ ] moves, and one in ( ) could but waits.
+        node   0   1   2   3
+           0  [2] [2] [2] [2]  unhealthy  recolor
+           1  [0] [0] [0] [0]  unhealthy  recolor  <- a cycle starts
+           2  [1] [1] [1] [1]  unhealthy  recolor
+           3  (0) (0) (0) (0)  unhealthy  <- same as step 1
+
+        Never recovers: after 12 moves in 3 steps, it's back in an earlier state, and can repeat forever.
+        No relapses.
+        Unhealthy cycle of 8 moves in 2 steps: step 3 has the same state as step 1.
+        To replay it, give this report to --replay.
+        state: color=0,0,0,0
+        turns: all all
+
+        """,
+    }
   })
 }
 

@@ -1,5 +1,5 @@
 // A seed repeats its run, and every run prints one.
-import server/scenarios { run_command, write_file }
+import server/scenarios { CommandResult, run_command, write_file }
 import ../run { Scheduler }
 import ./tool { countdown, with_tool }
 
@@ -15,12 +15,28 @@ test "the seed that's printed repeats the run" with scenarios {
 
 test "a seed still gives the run that the README shows" with scenarios {
   with_tool(() => {
-    expect run_command("token-ring.rules --ring 6 --seed 3").stdout.lines()[4..8] == [
-      "   0   4   4  (1) [3] (2)  2   unhealthy  copy",
-      "   1   4   4  (1)  1  [2]  2   unhealthy  copy",
-      "   2   4   4  (1)  1   1  [2]  unhealthy  copy",
-      "   3   4   4  [1]  1   1   1   healthy    copy",
-    ]
+    arguments = "token-ring.rules --ring 6 --seed 3"
+    expect run_command(arguments) == CommandResult {
+      exit_code: 0,
+      stdout: """
+        On a ring of 6 nodes, K=7, single scheduler, seed 3
+
+        Each node shows its x. A node in [ ] moves, and one in ( ) could but waits.
+        node   0   1   2   3   4   5
+           0   4   4  (1) [3] (2)  2   unhealthy  copy
+           1   4   4  (1)  1  [2]  2   unhealthy  copy
+           2   4   4  (1)  1   1  [2]  unhealthy  copy
+           3   4   4  [1]  1   1   1   healthy    copy
+           4   4   4   4  [1]  1   1   healthy    copy
+           5   4   4   4   4  [1]  1   healthy    copy
+           6   4   4   4   4   4  [1]  healthy    copy
+         ...
+
+        Recovered after 3 moves, and stayed healthy for the 1,000 steps watched.
+        No relapses.
+
+        """,
+    }
   })
 }
 
