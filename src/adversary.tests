@@ -65,8 +65,8 @@ test "once a search is cut short, chance's trouble outranks a mistake that chanc
   expect against(recovering, [9, 9], search: 3) fails Fault { .. }
 }
 
-test "a cycle that's taken from chance ends the run" {
-  // Node 0 flips for as long as node 1 waits, and the search moves node 1 first.
+test "a short search ends in a cycle wherever chance meets one" {
+  // Node 0 flips for as long as node 1 waits. The search finds that cycle by itself.
   source = """
     var x: 0..3
     rule flip: id == 0 and right.x < 3 -> x := 1 - x
@@ -92,4 +92,30 @@ test "a cycle that's taken from chance ends the run" {
   }
 
   expect cycles > 0
+}
+
+test "a cycle that's taken from chance ends the run" {
+  // Node 0 flips for as long as node 1 waits. The search moves node 1 first, and so misses that.
+  source = """
+    var x: 0..2
+    rule flip: id == 0 and right.x == 0 -> x := 1 - x
+    rule up: id == 1 and x < 2 -> x := x + 1
+    rule follow: id == 2 and left.x > x -> x := left.x
+    healthy: root.left.x == 2
+    """
+  rules = parse(source, ring(3))
+  settings = Settings {
+    scheduler: :unhelpful,
+    start: state_of([0, 0, 0]),
+    max_steps: 99,
+    watch: 5,
+    search: 2,
+  }
+
+  single = run.run(rules, Settings { ..settings, scheduler: :single }, 4)
+  expect single.sighting?.end() == 2 and single.history.step() > 2
+
+  result = run.run(rules, settings, 4)
+  expect result.ending == :cycling and result.coverage == :cut_short(2)
+  expect result.history.turns == single.history.turns[..2] and result.sighting?.end() == 2
 }
