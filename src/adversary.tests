@@ -2,8 +2,9 @@ import ./history { recovery, relapses }
 import ./moves { Fault }
 import ./network { ring, tree }
 import ./program { parse }
-import ./run { Run, Settings }
+import ./run { Run }
 import ./samples { state_of, token_ring }
+import ./settings { Settings }
 
 fn against(program: Program, start: [Int], search: Size = 10_000, watch: Size = 5) -> Run {
   run.run(

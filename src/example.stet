@@ -1,6 +1,7 @@
 // The one run that illustrates a verdict.
 import ./history { CannotMove, recovery }
-import ./run { Run, follow }
+import ./replay { follow }
+import ./run { Run }
 import ./survey { Survey }
 
 pub type Kind = cycle | deadlock | relapse | slowest(moves: Int)

@@ -1,6 +1,6 @@
 // The first line of a report, which says what the run was made on.
 import ./program { Program }
-import ./run { Scheduler }
+import ./settings { Scheduler }
 import ./tokens { is_word }
 
 // Such as "a ring of 5 nodes, K=6".

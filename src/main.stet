@@ -7,10 +7,12 @@ import ./history { CannotMove }
 import ./moves { Fault }
 import ./network { Network, max_built_size }
 import ./program { Program }
+import ./replay { follow }
 import ./report
-import ./run { Halt, Run, Scheduler, Settings }
+import ./run { Halt, Run }
 import ./script
 import ./search { SearchLimit }
+import ./settings { Scheduler, Settings }
 import ./space { TooManyStates, max_states }
 import ./state
 import ./state_graph { StateGraph }
@@ -157,7 +159,7 @@ fn with_warning(text: Str, warning: Text?) -> Text {
 
 fn Replay.follow(self, loaded: Program) -> Run {
   given = script.parse(@text, loaded) catch e { fail refuse("--replay: {e.message}") }
-  run.follow(loaded, given) catch CannotMove(refused) {
+  follow(loaded, given) catch CannotMove(refused) {
     who = match given.turns[refused.step] {
       :one(node) => "node {node} can't"
       :everyone => "no node can"

@@ -3,10 +3,11 @@ import random
 import ./moves { Fault, next_move }
 import ./network { ring }
 import ./program { Program }
-import ./run { Scheduler, Settings }
 import ./samples { examples }
+import ./settings { Scheduler, Settings }
 import ./state { scramble }
 import ./tokens { Mistake }
+import ./run
 
 // Ways to name a node, near or far.
 fn node_phrase(depth: Int, edit rng: random.Rng) -> Text {

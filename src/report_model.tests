@@ -7,8 +7,8 @@ import ./any_network_model {
 }
 import ./command/tool { with_tool }
 import ./hide_model { check_hiding }
-import ./run { Scheduler }
 import ./samples { search_rows }
+import ./settings { Scheduler }
 
 data Case {
   algorithm: NetworkAlgorithm,

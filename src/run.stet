@@ -5,24 +5,8 @@ import ./cycle { Lookout, Sighting }
 import ./history { CannotMove, History, recovery, relapses, replay, same_turns_agree }
 import ./moves { Fault, Snapshot, Turn }
 import ./program { Program }
-import ./script { Script }
-import ./search { SearchLimit }
-import ./state { State, scramble }
-
-pub type Scheduler = single | simultaneous | unhelpful
-
-pub data Settings {
-  scheduler: Scheduler,
-  start: State? = none,  // If there's none, the network is scrambled.
-  max_steps: Size,       // From this step on, an unhealthy state ends the run.
-  watch: Size,           // This many steps after recovery end the run.
-  // How many states the unhelpful scheduler may look at in one search.
-  search: SearchLimit? = none,
-}
-
-pub spec fn Settings.suit(self, program: Program) -> Bool {
-  if @start is some(start) { program.allows(start) }
-}
+import ./settings { Settings }
+import ./state { State }
 
 pub type Ending =
   | at_rest  // No node can move.
@@ -68,11 +52,15 @@ pub fn Run.is_worst_case(self) -> Bool { @coverage is some(:slowest(_)) and @is_
 pub fn Run.may_hide_worse(self) -> Bool { @coverage is some(:cut_short(_)) and @is_good() }
 
 // A run that hasn't ended yet.
-type Progress { history: History, lookout: Lookout, sighting: Sighting? = none }
+pub type Progress {
+  pub readonly history: History,
+  pub readonly sighting: Sighting? = none,
+  lookout: Lookout,
+}
   claim is_first_cycle(@sighting, @history)
   claim if @sighting is none { @lookout.has_seen(@history.trail) }
 
-fn Progress.new(program: Program, start: State) -> Progress {
+pub fn Progress.new(program: Program, start: State) -> Progress {
   proved require program.allows(start)
 
   history = History(program, start)
@@ -81,7 +69,7 @@ fn Progress.new(program: Program, start: State) -> Progress {
   Progress { history, lookout, sighting }
 }
 
-fn Progress.advanced(take self, program: Program, turn: Turn) -> Progress {
+pub fn Progress.advanced(take self, program: Program, turn: Turn) -> Progress {
   proved require @history.is_of(program), @history.now.count_movers(turn) > 0
   claim if succeeds {
     result.history.is_of(program)
@@ -100,21 +88,15 @@ fn Progress.advanced(take self, program: Program, turn: Turn) -> Progress {
   Progress { history, lookout, sighting }
 }
 
-fn Progress.end(take self, ending: Ending, coverage: Coverage? = none) -> Run {
+pub fn Progress.end(take self, ending: Ending, coverage: Coverage? = none) -> Run {
   Run { history: @history, ending, sighting: @sighting, coverage }
-}
-
-// The start has a stream of its own, so that a seed gives every scheduler the same start.
-fn scrambled(program: Program, seed: u32) -> State {
-  var scrambling = random.stream(seed, 0)
-  scramble(program.variables, program.network, edit scrambling)
 }
 
 // Whether the run was made with these rules, from the start that was asked for, and with the
 // scheduler's kind of turn.
 spec fn Run.is_as_asked(self, program: Program, settings: Settings, seed: u32) -> Bool {
   @history.is_of(program)
-    and @history.start == (settings.start else scrambled(program, seed))
+    and @history.start == settings.start_for(program, seed)
     and every turn in @history.turns {
       (turn is :everyone) == (settings.scheduler is :simultaneous)
     }
@@ -221,12 +203,12 @@ fn play(program: Program, settings: Settings, seed: u32, edit adversary: Adversa
     result.is_as_asked(program, settings, seed) and result.ends_rightly(settings)
   }
 
-  var progress = Progress(program, settings.start else scrambled(program, seed))
+  var progress = Progress(program, settings.start_for(program, seed))
   var scheduling = random.stream(seed, 1), healthy_states = 0
   loop {
     spec step = progress.history.step()
 
-    invariant progress.history.start == (settings.start else scrambled(program, seed))
+    invariant progress.history.start == settings.start_for(program, seed)
     invariant every turn in progress.history.turns {
       (turn is :everyone) == (settings.scheduler is :simultaneous)
     }
@@ -284,54 +266,6 @@ pub fn run_or_halt(program: Program, settings: Settings, seed: u32) -> Run {
   proved require settings.suit(program)
 
   run(program, settings, seed) catch fault { fail Halt { fault, seed } }
-}
-
-pub fn follow(program: Program, script: Script) -> Run {
-  proved require program.allows(script.start)
-
-  // It takes just the script's turns, from the script's start.
-  claim if succeeds {
-    result.history.is_of(program)
-      and result.history.start == script.start
-      and result.history.turns == script.turns
-      and result.ending
-        == if every move in result.history.now.moves { move is none } {
-          :at_rest
-        } else {
-          :replayed
-        }
-  }
-
-  var progress = Progress(program, script.start)
-  for step, turn in script.turns {
-    if progress.history.now.movers(turn).is_empty() { fail CannotMove { step } }
-    progress = progress.advanced(program, turn)
-  }
-
-  ending: Ending = if progress.history.now.is_at_rest() { :at_rest } else { :replayed }
-  progress.end(ending)
-}
-
-// What --replay does with a reported cycle ends in the unhealthy state that the run had at both of
-// the cycle's ends, after as many moves as the run made between them.
-pub proof fn a_cycle_replays(program: Program, reported: Run, sighting: Sighting) {
-  require reported.history.is_of(program),
-    reported.sighting is some(found) and identical(found, sighting)
-
-  spec lap = sighting.cycle.lap
-  spec history = reported.history
-  claim if follow(program, Script { start: lap.start, turns: lap.turns }) returns again {
-    again.history.now.state == lap.start
-      and not again.history.now.is_healthy
-      and history.trail[sighting.step].state == lap.start
-      and history.trail[sighting.end()].state == lap.start
-      and again.history.moves[lap.step()]
-        == history.moves[sighting.end()] - history.moves[sighting.step]
-  }
-
-  if follow(program, Script { start: lap.start, turns: lap.turns }) returns again {
-    same_turns_agree(again.history, history, sighting.step)
-  }
 }
 
 // `healthy_states` is how many states in a row have been healthy, up to this one.

@@ -2,6 +2,7 @@ import ./history { recovery }
 import ./network { ring, tree }
 import ./program { parse }
 import ./samples { coloring, state_of, token_ring }
+import ./settings { Scheduler }
 
 fn briefly(scheduler: Scheduler) -> Settings { Settings { scheduler, max_steps: 200, watch: 20 } }
 

@@ -2,8 +2,8 @@
 import graph { Graph }
 import ./moves { Snapshot, Turn }
 import ./program { Program }
-import ./run { Scheduler }
 import ./script { Script }
+import ./settings { Scheduler }
 import ./space { Space, max_states }
 import ./state { State }
 

@@ -7,9 +7,10 @@ import ./history { recovery, relapses }
 import ./moves { Fault, Turn }
 import ./network { ring }
 import ./program { Program }
-import ./run { Run, Scheduler, Settings }
+import ./run { Run }
 import ./samples { Worst }
 import ./search { explore }
+import ./settings { Scheduler, Settings }
 import ./state { State }
 
 // Three digits are written as one number below 27, the first digit highest.

@@ -1,8 +1,9 @@
 import ./network { ring, tree }
 import ./program { parse }
-import ./run { Settings, follow }
+import ./replay { follow }
 import ./samples { coloring, state_of, token_ring }
 import ./script { Script }
+import ./settings { Settings }
 
 fn drawn(program: Program, result: Run, detail: Detail) -> List<Text> {
   var bytes = List<u8>()

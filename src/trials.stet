@@ -2,7 +2,8 @@
 import unicode
 import ./history { recovery, relapses }
 import ./program { Program }
-import ./run { Run, Settings, run_or_halt }
+import ./run { Run, run_or_halt }
+import ./settings { Settings }
 
 // A run may have several of these.
 table Trouble  | label: Str {

@@ -1,7 +1,8 @@
 import ./network { ring }
 import ./program { parse }
-import ./run { Scheduler, run }
+import ./run { run }
 import ./samples { coloring }
+import ./settings { Scheduler }
 
 fn briefly(scheduler: Scheduler) -> Settings { Settings { scheduler, max_steps: 3, watch: 3 } }
 

@@ -5,7 +5,7 @@ import server/scenarios { run_command }
 import ./any_network_model { Cell, Cells, NetworkAlgorithm, make_up_for_network, show_state }
 import ./command/tool { with_tool }
 import ./hide_model { check_hiding }
-import ./run { Scheduler }
+import ./settings { Scheduler }
 
 data Step { movers: List<Int>, to: Int }
 

@@ -1,6 +1,6 @@
 // A seed repeats its run, and every run prints one.
 import server/scenarios { CommandResult, run_command, write_file }
-import ../run { Scheduler }
+import ../settings { Scheduler }
 import ./tool { countdown, with_tool }
 
 test "the seed that's printed repeats the run" with scenarios {
