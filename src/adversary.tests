@@ -1,13 +1,15 @@
 import ./history { recovery, relapses }
 import ./moves { Fault }
 import ./network { ring, tree }
+import ./play { play }
 import ./program { parse }
 import ./run { Run }
+import ./runner
 import ./samples { state_of, token_ring }
 import ./settings { Settings }
 
 fn against(program: Program, start: [Int], search: Size = 10_000, watch: Size = 5) -> Run {
-  run.run(
+  runner.run(
     program,
     Settings { scheduler: :unhelpful, start: state_of(start), max_steps: 9999, watch, search },
     0,
@@ -46,7 +48,7 @@ test "with a small search, it still delays recovery far more than chance does" {
   expect result.coverage == :cut_short(20) and result.is_good()
 
   settings = Settings { scheduler: :single, start: state_of(start), max_steps: 9999, watch: 5 }
-  by_chance = recovery(run.run(rules, settings, 0).history.health) else panic("it recovers")
+  by_chance = recovery(runner.run(rules, settings, 0).history.health) else panic("it recovers")
   expect recovery(result.history.health) is some(slow) and slow > 2 * by_chance
 }
 
@@ -64,6 +66,32 @@ test "once a search is cut short, chance's trouble outranks a mistake that chanc
 
   recovering = parse(source.replace("GOAL", "root.x == 0"), ring(2))
   expect against(recovering, [9, 9], search: 3) fails Fault { .. }
+}
+
+test "chance's mistake outranks a short search's recovery, but not a mistake of its own" {
+  // The search counts node 1 down first, and chance moves node 0 before that's done.
+  source = """
+    var x: 0..9
+    rule early: id == 0 and x == 7 and right.x > 2 -> x := 10
+    rule late: id == 0 and x == LATE -> x := 11
+    rule down: x > 0 -> x := x - 1
+    healthy: root.x == 0
+    """
+  recovering = parse(source.replace("LATE", "-1"), ring(2))
+  settings = Settings {
+    scheduler: :unhelpful,
+    start: state_of([9, 9]),
+    max_steps: 99,
+    watch: 5,
+    search: 2,
+  }
+
+  expect play(recovering, settings, 0) is :finished(searched) and searched.is_good()
+  expect runner.run(recovering, settings, 0) fails fault and fault.mistake.message.ends_with("10")
+
+  stopping = parse(source.replace("LATE", "1"), ring(2))
+  expect play(stopping, settings, 0) is :stopped_after_search(_, _)
+  expect runner.run(stopping, settings, 0) fails own and own.mistake.message.ends_with("11")
 }
 
 test "a short search ends in a cycle wherever chance meets one" {
@@ -85,9 +113,9 @@ test "a short search ends in a cycle wherever chance meets one" {
 
   var cycles = 0
   for seed in 0..20 {
-    single = run.run(rules, settings, u32(seed))
+    single = runner.run(rules, settings, u32(seed))
     end = single.sighting?.end() else continue
-    result = run.run(rules, Settings { ..settings, scheduler: :unhelpful }, u32(seed))
+    result = runner.run(rules, Settings { ..settings, scheduler: :unhelpful }, u32(seed))
     expect result.ending == :cycling and result.coverage == :cut_short(2)
     cycles += Int(result.history.turns == single.history.turns[..end])
   }
@@ -113,10 +141,12 @@ test "a cycle that's taken from chance ends the run" {
     search: 2,
   }
 
-  single = run.run(rules, Settings { ..settings, scheduler: :single }, 4)
+  expect play(rules, settings, 4) is :finished(searched) and searched.is_good()
+
+  single = runner.run(rules, Settings { ..settings, scheduler: :single }, 4)
   expect single.sighting?.end() == 2 and single.history.step() > 2
 
-  result = run.run(rules, settings, 4)
+  result = runner.run(rules, settings, 4)
   expect result.ending == :cycling and result.coverage == :cut_short(2)
   expect result.history.turns == single.history.turns[..2] and result.sighting?.end() == 2
 }

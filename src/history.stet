@@ -208,6 +208,9 @@ pub fn recovery(health: [Bool]) -> Size? {
   if step < health.size { step } else { none }
 }
 
+// How many moves led up to that step.
+pub fn History.moves_to_recover(self) -> Int? { @moves[try recovery(@health)] }
+
 // The unhealthy steps that come right after a healthy one.
 pub fn relapses(health: [Bool]) -> List<Size> {
   claim result == range_list(1, health.size).filter(step => health[step - 1] and not health[step])

@@ -9,7 +9,8 @@ import ./network { Network, max_built_size }
 import ./program { Program }
 import ./replay { follow }
 import ./report
-import ./run { Halt, Run }
+import ./run { Run }
+import ./runner { Halt, run_or_halt }
 import ./script
 import ./search { SearchLimit }
 import ./settings { Scheduler, Settings }
@@ -213,7 +214,7 @@ fn perform(
     return summary.is_good()
   }
 
-  result = run.run_or_halt(loaded, settings, seed)
+  result = run_or_halt(loaded, settings, seed)
   print("{heading.of_run(loaded, options.scheduler, seed)}\n\n")
   timeline.write(loaded, view, result, options.timeline, print)
   print(report.findings(loaded, view, result))

@@ -3,11 +3,11 @@ import random
 import ./moves { Fault, next_move }
 import ./network { ring }
 import ./program { Program }
+import ./runner
 import ./samples { examples }
 import ./settings { Scheduler, Settings }
 import ./state { scramble }
 import ./tokens { Mistake }
-import ./run
 
 // Ways to name a node, near or far.
 fn node_phrase(depth: Int, edit rng: random.Rng) -> Text {
@@ -74,7 +74,7 @@ test "damaged rules are refused or run, and never crash" (
   source = bytes.utf8_lossy()
   shape = if name == "census.rules" { network.tree(4, 2) } else { ring(4) }
   settings = Settings { scheduler, max_steps: 20, watch: 5, search: 20 }
-  _ = run.run(program.parse(source, shape), settings, position) catch failure {
+  _ = runner.run(program.parse(source, shape), settings, position) catch failure {
     mistake = match failure {
       Mistake(mistake) => mistake
       Fault(fault) => fault.mistake

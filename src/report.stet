@@ -4,7 +4,8 @@ import ./cycle { Sighting }
 import ./history { History, counts_every_move, recovery, relapses }
 import ./moves { Fault }
 import ./program { Program }
-import ./run { Halt, Run }
+import ./run { Run }
+import ./runner { Halt }
 import ./script { Script }
 import ./view { View }
 

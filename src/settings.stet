@@ -19,12 +19,8 @@ pub spec fn Settings.suit(self, program: Program) -> Bool {
   if @start is some(start) { program.allows(start) }
 }
 
-pub fn Settings.start_for(self, program: Program, seed: u32) -> State {
-  @start else scrambled(program, seed)
-}
-
 // The start has a stream of its own, so that a seed gives every scheduler the same start.
-fn scrambled(program: Program, seed: u32) -> State {
+pub fn scrambled(program: Program, seed: u32) -> State {
   var scrambling = random.stream(seed, 0)
   scramble(program.variables, program.network, edit scrambling)
 }

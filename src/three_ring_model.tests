@@ -8,6 +8,7 @@ import ./moves { Fault, Turn }
 import ./network { ring }
 import ./program { Program }
 import ./run { Run }
+import ./runner
 import ./samples { Worst }
 import ./search { explore }
 import ./settings { Scheduler, Settings }
@@ -97,7 +98,7 @@ fn RingAlgorithm.run(self, start: Int, scheduler: Scheduler, seed: u32) -> Run {
     watch: 30,
   }
 
-  run.run(@program(), settings, seed)
+  runner.run(@program(), settings, seed)
 }
 
 test "a run is the one that the model makes" (seed: u32, scheduler: Scheduler) {
@@ -209,11 +210,11 @@ fn check_against_chance(seed: u32) -> (Bool, Int)? {
     search: if rng.chance(0.8) { rng.between(1, 5) } else { rng.between(6, 28) },
   }
 
-  single = run.run(rules, Settings { ..settings, scheduler: :single }, seed) catch Fault(_) {
+  single = runner.run(rules, Settings { ..settings, scheduler: :single }, seed) catch Fault(_) {
     return none
   }
 
-  unhelpful = run.run(rules, settings, seed) catch Fault(_) {
+  unhelpful = runner.run(rules, settings, seed) catch Fault(_) {
     // Only a mistake that the first search meets, before it's cut short, outranks chance's trouble.
     expect single.is_good()
       or explore(rules, single.history.start, settings.search else 1, :exact) fails Fault { .. }

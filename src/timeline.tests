@@ -1,6 +1,7 @@
 import ./network { ring, tree }
 import ./program { parse }
 import ./replay { follow }
+import ./runner
 import ./samples { coloring, state_of, token_ring }
 import ./script { Script }
 import ./settings { Settings }
@@ -41,7 +42,7 @@ test "a timeline marks relapses and cycles, and shows each variable" {
 test "a brief timeline keeps its ends and the first relapse, and a full one keeps everything" {
   source = "var x: 0..999  rule up: true -> x := x + 1  healthy: root.x == 40 or root.x >= 80"
   rules = parse(source, tree(1, 1))
-  result = run.run(
+  result = runner.run(
     rules,
     Settings { scheduler: :single, start: state_of([0]), max_steps: 99, watch: 20 },
     0,

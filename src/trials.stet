@@ -1,8 +1,9 @@
 // Repeats a run with one seed after another, and sums up the results.
 import unicode
-import ./history { recovery, relapses }
+import ./history { relapses }
 import ./program { Program }
-import ./run { Run, run_or_halt }
+import ./run { Run }
+import ./runner { run_or_halt }
 import ./settings { Settings }
 
 // A run may have several of these.
@@ -48,8 +49,8 @@ pub fn run_trials(program: Program, settings: Settings, first_seed: u32, count: 
   for trial in 0..count {
     seed = first_seed +% u32(trial)  // After the last seed comes 0.
     result = run_or_halt(program, settings, seed)
-    if recovery(result.history.health) is some(step) {
-      summary.recoveries.push(Recovery { moves: result.history.moves[step], seed })
+    if result.history.moves_to_recover() is some(moves) {
+      summary.recoveries.push(Recovery { moves, seed })
     }
 
     for trouble in Trouble.all.filter(trouble => trouble.is_in(result)) {

@@ -1,6 +1,6 @@
 import ./network { ring }
 import ./program { parse }
-import ./run { run }
+import ./runner { run }
 import ./samples { coloring }
 import ./settings { Scheduler }
 

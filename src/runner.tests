@@ -1,4 +1,5 @@
-import ./history { recovery }
+import ./history { relapses }
+import ./moves { Turn }
 import ./network { ring, tree }
 import ./program { parse }
 import ./samples { coloring, state_of, token_ring }
@@ -10,8 +11,9 @@ test "the token ring recovers under any scheduler, and is then watched" (
   seed: u32,
   scheduler: Scheduler,
 ) {
-  Run { history, ending, .. } = run(token_ring(4, 4), briefly(scheduler), seed)
-  expect ending == :watched and relapses(history.health) == []
+  result = run(token_ring(4, 4), briefly(scheduler), seed)
+  history = result.history
+  expect result.ending == :watched and relapses(history.health) == []
   expect recovery(history.health) == history.step() - 20
 }
 
