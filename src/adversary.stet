@@ -1,10 +1,11 @@
 // The unhelpful scheduler. It searches ahead, and picks single moves that do the most harm: best of
 // all those that never recover, then a relapse, and otherwise the slowest recovery.
 import graph { Graph }
+import ./budget { Budget, SearchLimit }
 import ./moves { Snapshot }
 import ./network { Network, Node }
 import ./program { Program }
-import ./search { Explored, Ranking, SearchLimit, affordable_states, default_limit, explore }
+import ./search { Explored, explore }
 
 // What the search from the start of a run established.
 pub type Coverage =
@@ -12,27 +13,14 @@ pub type Coverage =
   | failure                  // It found a deadlock, an unhealthy cycle or a relapse.
   | cut_short(states: Size)  // It found none of those before its limit.
 
-// A whole run may search as many states as this many full searches, and a few more for each step,
-// until those are as many as the network affords.
-const full_searches = 10
-const states_per_step = 5
-
 pub type Adversary {
-  limit: SearchLimit,
-  affordable: Size,
-  planned: List<Node> = [],   // The next move is last.
-  steps: Int = 0,             // How often it has been asked for a move.
-  searched: Int = 0,          // The states in all of its searches.
-  ranking: Ranking = :exact,  // It's quick once a search has been cut short.
-  pub readonly coverage: Coverage? = none,
+  budget: Budget,
+  planned: List<Node> = [],                 // The next move is last.
+  pub readonly coverage: Coverage? = none,  // It has one once its first search has ended.
 }
-  // However the rules behave, searching adds only a little to each step of a long run.
-  claim @searched <= full_searches * @limit + states_per_step * @steps
-  // Nor does it go on without end where each state is costly.
-  claim @searched <= full_searches * @limit + @affordable
 
 pub fn Adversary.new(network: Network, limit: SearchLimit?) -> Adversary {
-  Adversary { limit: limit else default_limit(network), affordable: affordable_states(network) }
+  Adversary { budget: Budget(network, limit) }
 }
 
 // Returns none if it knows of no way to reach another unhealthy state. A move that it returns has
@@ -42,16 +30,16 @@ pub fn Adversary.next_move(edit self, program: Program, now: Snapshot) -> Node? 
   claim if succeeds and result is some(node) { now.count_movers(:one(node)) > 0 }
 
   // No search is left out of the count.
-  claim @steps == old @steps + 1, explore.calls.size <= 1
-  claim every explore returned found { @searched == old @searched + found.visits.size }
+  claim @budget.steps == old @budget.steps + 1, explore.calls.size <= 1
+  claim every explore returned found {
+    @budget.searched == old @budget.searched + found.visits.size
+  }
 
-  @steps += 1
+  @budget.add_step()
   may_do_more = @coverage is none or (@coverage is not :slowest(_) and not now.is_healthy)
-  allowance = full_searches * @limit + min(states_per_step * @steps, @affordable) - @searched
-  if @planned.is_empty() and may_do_more and allowance > 0 {
-    explored = explore(program, now.state, min(@limit, allowance), @ranking)
-    if not explored.is_complete { @ranking = :quick }
-    @searched += explored.visits.size
+  if @planned.is_empty() and may_do_more and @budget.next_limit() is some(limit) {
+    explored = explore(program, now.state, limit, @budget.ranking)
+    @budget.spend(explored.visits.size, explored.is_complete)
     (path, coverage) = worst_path(explored)
     @planned = movers_along(explored, path).reversed()
     if @coverage is none { @coverage = coverage }

@@ -1,6 +1,7 @@
 // The command: reads the options and files, runs the rules, and prints the report.
 import cli
 import io
+import ./budget { SearchLimit }
 import ./example { Example }
 import ./heading
 import ./history { CannotMove }
@@ -12,7 +13,6 @@ import ./report
 import ./run { Run }
 import ./runner { Halt, run_or_halt }
 import ./script
-import ./search { SearchLimit }
 import ./settings { Scheduler, Settings }
 import ./space { TooManyStates, max_states }
 import ./state

@@ -1,6 +1,7 @@
 // Explores the states that single moves can reach.
+import ./budget { Ranking, SearchLimit }
 import ./moves { is_healthy, moved, next_move }
-import ./network { Network, Node }
+import ./network { Node }
 import ./program { Program }
 import ./state { State }
 
@@ -16,18 +17,9 @@ pub data Visit {
 // It's complete if it has every state and move that the start can reach.
 pub data Explored { visits: List<Visit>, is_complete: Bool }
 
-// How many states a search may reach, including its start.
-pub type SearchLimit = Size where it >= 1
-
-// For each node that can move, how many more nodes could move once it had.
+// For each node that can move, how many more nodes could move once it had. It's 0 for a move
+// that the ranking doesn't try.
 type Gains = List<Int?>
-
-// How gains are found. To be exact, a node's move is tried and each neighbor's worked out again,
-// which on a dense network costs far more than the rest of a search. So a quick search leaves a
-// gain at 0 wherever that would read more than `max_reads` nodes.
-pub type Ranking = exact | quick
-
-const max_reads = 64
 
 // A state whose moves are being tried, from the last to the first.
 type Frame { number: Size, state: State, gains: Gains, untried: List<Node> }
@@ -133,8 +125,7 @@ fn rescored(
   network = program.network
   var scratch = copy state
   for node in nodes {
-    if gains[node] is none { continue }
-    if ranking is :quick and reads_after(network, node) > max_reads { continue }
+    if gains[node] is none or not ranking.tries(network, node) { continue }
 
     before = scratch.columns.map(column => column[node])
     scratch = moved(program, scratch, node)
@@ -151,24 +142,4 @@ fn rescored(
   }
 
   gains
-}
-
-// How many nodes this one's neighbors read, when they work out their moves again after its own.
-fn reads_after(network: Network, node: Node) -> Int {
-  network.neighbors(node).sum(neighbor => network.neighbors(neighbor).size)
-}
-
-// About as many states as quick searches can reach in a few seconds, where moves cost the most.
-pub fn affordable_states(network: Network) -> Size {
-  var most = 1
-  for node in 0..network.size() { most = max(most, reads_after(network, node)) }
-  30_000_000 / most
-}
-
-// Keeps a search under a second, unless even 10 states take longer. Ranking a state's moves exactly
-// reads each neighborhood once per member.
-pub fn default_limit(network: Network) -> SearchLimit {
-  var work = 0
-  for node in 0..network.size() { work += (network.neighbors(node).size + 1).pow(2) }
-  max(5_000_000 / work, 10)
 }

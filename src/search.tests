@@ -1,6 +1,6 @@
 import random
 import ./moves { Snapshot }
-import ./network { ring, tree }
+import ./network { ring }
 import ./program { parse }
 import ./samples { state_of, token_ring }
 import ./shapes { make_shape }
@@ -70,8 +70,4 @@ test "a quick search knows which nodes can move, and ranks all but those in a cr
       if state.columns[0][node] == 1 { none } else if node < 100 { some(0) } else { some(-1) }
     })
   }
-}
-
-test "larger and denser networks are searched less far" {
-  expect default_limit(ring(5)) > default_limit(ring(50)) > default_limit(tree(50, 49)) > 0
 }

@@ -1,7 +1,7 @@
 // What a run is asked to be.
 import random
+import ./budget { SearchLimit }
 import ./program { Program }
-import ./search { SearchLimit }
 import ./state { State, scramble }
 
 pub type Scheduler = single | simultaneous | unhelpful
