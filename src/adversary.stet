@@ -2,10 +2,10 @@
 // all those that never recover, then a relapse, and otherwise the slowest recovery.
 import graph { Graph }
 import ./budget { Budget, SearchLimit }
-import ./moves { Snapshot }
 import ./network { Network, Node }
 import ./program { Program }
 import ./search { Explored, explore }
+import ./snapshot { Snapshot }
 
 // What the search from the start of a run established.
 pub type Coverage =

@@ -1,8 +1,9 @@
 // Finds unhealthy cycles. A fingerprint suggests one, and only a replay can confirm it.
 import ./history { History, replay, same_turns_agree }
-import ./moves { Snapshot, Turn, is_healthy }
+import ./moves { is_healthy }
 import ./network { Node }
 import ./program { Program }
+import ./snapshot { Snapshot, Turn }
 import ./state { State }
 
 // Turns that lead from an unhealthy state back to it. Only `confirm` makes one.

@@ -1,8 +1,8 @@
-import ./moves { Turn }
 import ./network { tree }
 import ./program { parse }
 import ./samples { state_of }
 import ./script { Script }
+import ./snapshot { Turn }
 
 test "a run shows only the kind of example that it is" {
   source = """

@@ -1,6 +1,7 @@
 // The record of a run. Step 0 is the start, and each turn leads to the next step.
-import ./moves { Snapshot, Turn, next_move, one_outcome }
+import ./moves { next_move }
 import ./program { Program }
+import ./snapshot { Snapshot, Turn, one_outcome }
 import ./state { State }
 
 data Waypoint { step: Size, state: State }

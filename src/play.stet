@@ -1,10 +1,11 @@
 // Runs the rules under one scheduler, until there's nothing more to learn.
 import random
 import ./adversary { Adversary, Coverage }
-import ./moves { Fault, Snapshot, Turn }
+import ./moves { Fault }
 import ./program { Program }
 import ./run { Ending, Progress, Run }
 import ./settings { Settings, scrambled }
+import ./snapshot { Snapshot, Turn }
 
 // What came of a scheduler's own choices.
 pub type Attempt =

@@ -2,9 +2,9 @@
 import ./adversary { Coverage }
 import ./cycle { Lookout, Sighting }
 import ./history { CannotMove, History, relapses, replay, same_turns_agree }
-import ./moves { Turn }
 import ./program { Program }
 import ./settings { Settings, scrambled }
+import ./snapshot { Turn }
 import ./state { State }
 
 pub type Ending =

@@ -1,9 +1,9 @@
 import ./history { relapses }
-import ./moves { Turn }
 import ./network { ring, tree }
 import ./program { parse }
 import ./samples { coloring, state_of, token_ring }
 import ./settings { Scheduler }
+import ./snapshot { Turn }
 
 fn briefly(scheduler: Scheduler) -> Settings { Settings { scheduler, max_steps: 200, watch: 20 } }
 

@@ -1,7 +1,7 @@
 // A start and the turns to take from it, as a report prints them and --replay reads them.
-import ./moves { Turn }
 import ./network { parse_node }
 import ./program { Program }
+import ./snapshot { Turn }
 import ./state { State }
 
 pub data Script { start: State, turns: List<Turn> }

@@ -1,9 +1,9 @@
 import random
-import ./moves { Snapshot }
 import ./network { ring }
 import ./program { parse }
 import ./samples { state_of, token_ring }
 import ./shapes { make_shape }
+import ./snapshot { Snapshot }
 import ./state { scramble }
 
 fn countdown() -> Program {

@@ -1,9 +1,9 @@
 // Numbers every state that the declarations allow, from 0, in the order of their `state:` lines.
 part proofs/space
 
-import ./moves { Snapshot, Turn }
 import ./network { Node }
 import ./program { Program }
+import ./snapshot { Snapshot, Turn }
 import ./state { State, ranks_apart }
 
 pub const max_states = 10_000_000

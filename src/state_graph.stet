@@ -1,9 +1,9 @@
 // Every state, by its number, and the steps that one kind of scheduler can take between them.
 import graph { Graph }
-import ./moves { Snapshot, Turn }
 import ./program { Program }
 import ./script { Script }
 import ./settings { Scheduler }
+import ./snapshot { Snapshot, Turn }
 import ./space { Space, max_states }
 import ./state { State }
 

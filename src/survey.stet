@@ -4,7 +4,7 @@ part proofs/survey
 
 import graph { Components, Graph }
 import ./history { History }
-import ./moves { Snapshot, one_mover }
+import ./snapshot { Snapshot, one_mover }
 import ./space { numbers_apart }
 import ./state_graph { StateGraph, can_take, has_link, is_step }
 

@@ -4,7 +4,7 @@
 // comparison with chance. any_network_model.tests has the richer algorithms that check the command.
 import random
 import ./history { recovery, relapses }
-import ./moves { Fault, Turn }
+import ./moves { Fault }
 import ./network { ring }
 import ./program { Program }
 import ./run { Run }
@@ -12,6 +12,7 @@ import ./runner
 import ./samples { Worst }
 import ./search { explore }
 import ./settings { Scheduler, Settings }
+import ./snapshot { Turn }
 import ./state { State }
 
 // Three digits are written as one number below 27, the first digit highest.

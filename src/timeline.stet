@@ -1,10 +1,10 @@
 // Draws a run as a table, with a row for each step and a column for each node.
 import io
 import ./history { History, recovery, relapses }
-import ./moves { Snapshot, Turn }
 import ./network { Node }
 import ./program { Program }
 import ./run { Run }
+import ./snapshot { Snapshot, Turn }
 import ./state { Domain, no_node }
 import ./view { View }
 
