@@ -116,8 +116,29 @@ pub fn Snapshot.after(take self, program: Program, turn: Turn) -> Snapshot {
   spec before = self
   movers = @movers(turn)
   var state = take @state, moves = take @moves, able = take @able, total = @fingerprint
+  make_moves(movers, moves, edit state, edit total)
+
+  stirred = program.network.around(movers)
+  proof only_the_stirred_change(before, turn, movers, stirred, state)
+  renew_moves(program, state, stirred, edit moves, edit able)
+
+  Snapshot {
+    is_healthy: is_healthy(program, state),
+    fingerprint: total,
+    state,
+    moves,
+    able,
+    program: proof_only(program),
+  }
+}
+
+// Gives each mover the values of its move, and keeps `total` as the state's fingerprint.
+fn make_moves(movers: [Node], moves: [Move?], edit state: State, edit total: i128) {
+  proved require total == fingerprint_of(state, moves.size), can_make(movers, moves, state)
+  claim have_moved(movers, moves, old state, state), total == fingerprint_of(state, moves.size)
+
   for at, node in movers {
-    invariant before.has_moved(state, movers[..at])
+    invariant have_moved(movers[..at], moves, old state, state)
     invariant total == fingerprint_of(state, moves.size)
 
     move = moves[node] else panic("a mover has a move")
@@ -127,38 +148,27 @@ pub fn Snapshot.after(take self, program: Program, turn: Turn) -> Snapshot {
     total += term(state, node)
     proof one_term_changes(unmoved, state, moves.size, node)
   }
+}
 
-  prove before.leads_to(state, turn)
-  prove program.allows(state)
-  stirred = program.network.around(movers)
-  prove every node: Node { stirred.has(node) == before.sees_a_move(node, turn) }
-  prove every node, move in moves {
-    stirred.has(Node(node)) or is_next_move(program, state, Node(node), move)
-  } by {
-    if not stirred.has(Node(node)) { keeps_its_move(before, state, turn, Node(node)) }
+// Runs the rules again at these nodes, whose moves may be out of date.
+fn renew_moves(
+  program: Program,
+  state: State,
+  stale: [Node],
+  edit moves: List<Move?>,
+  edit able: NodeSet,
+) {
+  proved require program.allows(state), are_able(able, moves)
+  proved require are_current_except(stale, program, state, moves)
+  claim if succeeds {
+    are_able(able, moves) and are_current_except([], program, state, moves)
   }
 
-  for at, node in stirred {
-    invariant moves.size == program.network.size(), are_able(able, moves)
-    invariant every other, found in moves {
-      if found is some(move) { move.fits(program, Node(other)) }
-    }
-
-    invariant every other, move in moves {
-      stirred[at..].has(Node(other)) or is_next_move(program, state, Node(other), move)
-    }
+  for at, node in stale {
+    invariant are_able(able, moves), are_current_except(stale[at..], program, state, moves)
 
     moves[node] = next_move(program, state, node)
     able.set(node, moves[node] is not none)
-  }
-
-  Snapshot {
-    is_healthy: is_healthy(program, state),
-    fingerprint: total,
-    state,
-    moves,
-    able,
-    program: proof_only(program),
   }
 }
 
