@@ -67,7 +67,8 @@ type Evaluator<V: Values> {
   items: List<Int> = [],
   // The values of definitions, by their index and node. A shared one has no node.
   known: Map<(Size, Node?), Int> = Map(),
-  work: Int = 0,  // How many parts have been worked out.
+  work: Int = 0,     // How many parts have been worked out.
+  recalls: Int = 0,  // How often a value has been taken from `known`.
   scope: ProofOnly<Scope>,
 }
   claim @scope.describes(@definitions), @scope.points_nearby(@values, @network)
@@ -168,15 +169,19 @@ fn Evaluator.definition(edit self, index: Size, is_shared: Bool, here: Node) -> 
 
   key: (Size, Node?) = (index, if is_shared { none } else { here })
   if not @known.is_empty() and @known.get(key) is some(value) {
-    @work += worth_remembering  // Whatever uses it is worth remembering too.
+    @recalls += 1
     return value
   }
 
   definition = @definitions[index]
   work_before = @work
+  recalls_before = @recalls
   proof never_further(definition, @scope, @distances(here), @scope, [])
   value = @value(definition, here)
-  if @work - work_before >= worth_remembering { @known[key] = value }
+
+  // One that uses a remembered value is costly too, though this time that part was free.
+  is_costly = @work - work_before >= worth_remembering or @recalls > recalls_before
+  if is_costly { @known[key] = value }
   value
 }
 
