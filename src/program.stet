@@ -67,7 +67,12 @@ pub spec fn Program.allows(self, state: State) -> Bool { state.fits(@variables, 
 // `overrides` has values for constants, which replace those in the file.
 pub fn parse(source: Str, network: Network, overrides: Map<Text, Int> = Map()) -> Program {
   var reader = Reader(source, network), healthy: Formula? = none
-  var program = Program { network, healthy: Formula { expression: :number(0), at: 0 } }
+
+  // Declarations are read straight into a Program, since a constant is worked out with those before
+  // it. That needs a healthy condition from the outset, but the file's may come last. This stand-in
+  // is never run: the file's replaces it at the end, and a file that has none is refused.
+  stand_in = Formula { expression: :number(0), at: 0 }
+  var program = Program { network, healthy: stand_in }
   while reader.tokens.peek().kind is not :end {
     keyword = reader.tokens.next()
     match keyword.text {
