@@ -6,15 +6,16 @@ import ./run { Run }
 import ./runner { run_or_halt }
 import ./settings { Settings }
 
-// A run may have several of these.
-table Trouble  | label: Str {
-  relapse      | "relapsed"
-  cycle        | "went round an unhealthy cycle"
-  deadlock     | "got stuck"
-  out_of_steps | "reached the step limit"
+// What one trial did meet, where a survey's Trouble is what some run from a start could. A trial
+// may have several of these.
+table TrialTrouble | label: Str {
+  relapse          | "relapsed"
+  cycle            | "went round an unhealthy cycle"
+  deadlock         | "got stuck"
+  out_of_steps     | "reached the step limit"
 }
 
-fn Trouble.is_in(self, result: Run) -> Bool {
+fn TrialTrouble.is_in(self, result: Run) -> Bool {
   match self {
     :relapse => not relapses(result.history.health).is_empty()
     :cycle => result.sighting is not none
@@ -29,7 +30,7 @@ data Cases { count: Int, first_seed: u32 }
 
 pub type Summary {
   recoveries: List<Recovery> = [],
-  troubles: Map<Trouble, Cases> = Map(),
+  troubles: Map<TrialTrouble, Cases> = Map(),
   worst_cases: Int = 0,  // The good runs whose search was complete.
   cut_short: Int = 0,    // The good runs whose search stopped early.
 }
@@ -53,7 +54,7 @@ pub fn run_trials(program: Program, settings: Settings, first_seed: u32, count: 
       summary.recoveries.push(Recovery { moves, seed })
     }
 
-    for trouble in Trouble.all.filter(trouble => trouble.is_in(result)) {
+    for trouble in TrialTrouble.all.filter(trouble => trouble.is_in(result)) {
       edit cases = summary.troubles.get_or_insert(trouble, Cases { count: 0, first_seed: seed })
       cases.count += 1
     }
@@ -69,7 +70,7 @@ pub fn Summary.is_good(self) -> Bool { @troubles.is_empty() }
 
 pub fn Summary.show(self) -> Text {
   var rows: List<List<Text>> = [[@recoveries.size.with_commas(), "recovered", @spread()]]
-  for trouble in Trouble.all {
+  for trouble in TrialTrouble.all {
     if @troubles.get(trouble) is some(cases) {
       rows.push([cases.count.with_commas(), trouble.label, "first with --seed {cases.first_seed}"])
     } else {

@@ -32,7 +32,7 @@ test "a summary names the seeds that are worth a closer look" {
       moves,
       seed: u32(seed),
     }),
-    troubles: Map.of_pairs([(Trouble.deadlock, Cases { count: 12, first_seed: 5 })]),
+    troubles: Map.of_pairs([(TrialTrouble.deadlock, Cases { count: 12, first_seed: 5 })]),
   }
 
   expect summary.show().lines() == [
