@@ -145,6 +145,8 @@ fn settings_for(options: Options, loaded: Program) -> Settings {
   settings
 }
 
+fn seed_for(options: Options) -> u32 { options.seed else u32(Random.below(1_000_000)) }
+
 // The file that was given to --replay.
 data Replay { text: Text, warning: Text? }
 
@@ -170,7 +172,22 @@ fn Replay.follow(self, loaded: Program) -> Run {
   }
 }
 
-fn check_every_start(
+// Prints the kind of report that was asked for. Like each of the four that it chooses from, it
+// returns whether the network righted itself.
+fn perform(
+  options: Options,
+  loaded: Program,
+  view: View,
+  replay: Replay?,
+  print: fn([u8]) fails io.Error,
+) -> Bool {
+  if options.every_start { return report_every_start(options, loaded, view, print) }
+  if replay is some(given) { return report_replay(options, loaded, view, given, print) }
+  if options.trials is some(count) { return report_trials(options, loaded, count, print) }
+  report_run(options, loaded, view, print)
+}
+
+fn report_every_start(
   options: Options,
   loaded: Program,
   view: View,
@@ -189,31 +206,41 @@ fn check_every_start(
   survey.is_good()
 }
 
-// Prints the report, and returns whether the network righted itself.
-fn perform(
+fn report_replay(
   options: Options,
   loaded: Program,
   view: View,
-  replay: Replay?,
+  given: Replay,
   print: fn([u8]) fails io.Error,
 ) -> Bool {
-  if options.every_start { return check_every_start(options, loaded, view, print) }
-  if replay is some(given) {
-    result = given.follow(loaded)
-    print("{with_warning(heading.of_replay(loaded), given.warning)}\n\n")
-    timeline.write(loaded, view, result, options.timeline, print)
-    print("{report.replay_verdict(result.history)}\n{report.findings(loaded, view, result)}")
-    return result.is_good()
-  }
+  result = given.follow(loaded)
+  print("{with_warning(heading.of_replay(loaded), given.warning)}\n\n")
+  timeline.write(loaded, view, result, options.timeline, print)
+  print("{report.replay_verdict(result.history)}\n{report.findings(loaded, view, result)}")
+  result.is_good()
+}
 
+fn report_trials(
+  options: Options,
+  loaded: Program,
+  count: u32,
+  print: fn([u8]) fails io.Error,
+) -> Bool {
   settings = settings_for(options, loaded)
-  seed = options.seed else u32(Random.below(1_000_000))
-  if options.trials is some(count) {
-    summary = run_trials(loaded, settings, seed, count)
-    print("{heading.of_trials(loaded, options.scheduler, seed, count)}\n\n{summary.show()}")
-    return summary.is_good()
-  }
+  seed = seed_for(options)
+  summary = run_trials(loaded, settings, seed, count)
+  print("{heading.of_trials(loaded, options.scheduler, seed, count)}\n\n{summary.show()}")
+  summary.is_good()
+}
 
+fn report_run(
+  options: Options,
+  loaded: Program,
+  view: View,
+  print: fn([u8]) fails io.Error,
+) -> Bool {
+  settings = settings_for(options, loaded)
+  seed = seed_for(options)
   result = run_or_halt(loaded, settings, seed)
   print("{heading.of_run(loaded, options.scheduler, seed)}\n\n")
   timeline.write(loaded, view, result, options.timeline, print)
