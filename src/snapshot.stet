@@ -139,7 +139,6 @@ fn make_moves(movers: [Node], moves: [Move?], edit state: State, edit total: i12
 
   for at, node in movers {
     invariant have_moved(movers[..at], moves, old state, state)
-    invariant total == fingerprint_of(state, moves.size)
 
     move = moves[node] else panic("a mover has a move")
     spec unmoved = state

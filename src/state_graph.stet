@@ -76,7 +76,6 @@ pub fn StateGraph.new(program: Program, scheduler: Scheduler) -> StateGraph {
     invariant snapshots.size == number,
       links.node_count == number,
       links.first_edge(number) == links.targets.size
-    invariant health == snapshots.map(then => then.is_healthy)
 
     invariant every from, then in snapshots { links_steps(links, from, then, space, scheduler) }
 

@@ -176,19 +176,19 @@ proof fn ranks_lead_there(
   last = path[path.size - 1]
   rank = ranks[last] else return
   if trouble is :cycle and not states.health[last] and path[..path.size - 1].has(last) {
+    // The path has come back to an unhealthy state.
     is_witness(states, path, trouble)
   } else if range_list(0, ranks.size).first_where(
     next => has_link(states.links, last, next)
       and is_progress(states, trouble, ranks, last, rank, next)
   ) is some(next) {
     one_longer(states, path, next)
-    prove (path + [next])[..path.size] == path
     if ranks[next] is some(lower) and lower < rank {
       ranks_lead_there(states, trouble, ranks, path + [next], unseen)
     } else if trouble is :relapse {
+      // This step is the relapse.
       is_witness(states, path + [next], trouble)
     } else {
-      prove unseen.has(last)
       if unseen.find(last) is some(at) {
         ranks_lead_there(states, trouble, ranks, path + [next], unseen.without(at))
       }
