@@ -67,8 +67,8 @@ type Evaluator<V: Values> {
   items: List<Int> = [],
   // The values of definitions, by their index and node. A shared one has no node.
   known: Map<(Size, Node?), Int> = Map(),
-  work: Int = 0,     // How many parts have been worked out.
-  recalls: Int = 0,  // How often a value has been taken from `known`.
+  // A lower bound on how many parts would have been worked out by now, if nothing were remembered.
+  cost_afresh: Int = 0,
   scope: ProofOnly<Scope>,
 }
   claim @scope.describes(@definitions), @scope.points_nearby(@values, @network)
@@ -137,7 +137,7 @@ fn Evaluator.value(edit self, expression: Expression, here: Node) -> Int {
       and is_within(@network, here, result, @scope.distance(expression, @distances(here)))
   }
 
-  @work += 1
+  @cost_afresh += 1
   match expression {
     :number(value) => value
     :binary(operator, left, right, at) =>
@@ -169,19 +169,15 @@ fn Evaluator.definition(edit self, index: Size, is_shared: Bool, here: Node) -> 
 
   key: (Size, Node?) = (index, if is_shared { none } else { here })
   if not @known.is_empty() and @known.get(key) is some(value) {
-    @recalls += 1
+    @cost_afresh += worth_remembering  // It cost at least this, or it wouldn't be known.
     return value
   }
 
   definition = @definitions[index]
-  work_before = @work
-  recalls_before = @recalls
+  cost_before = @cost_afresh
   proof never_further(definition, @scope, @distances(here), @scope, [])
   value = @value(definition, here)
-
-  // One that uses a remembered value is costly too, though this time that part was free.
-  is_costly = @work - work_before >= worth_remembering or @recalls > recalls_before
-  if is_costly { @known[key] = value }
+  if @cost_afresh - cost_before >= worth_remembering { @known[key] = value }
   value
 }
 
